@@ -1,0 +1,19 @@
+# Notes
+
+## Open questions about the spec
+- **Is a batch still in temper after a gap in its readings?** We say no. From rewarming on, it could
+  have overshot unseen, so it starts again from melting. Each recipe says how long a gap may be.
+- **When is a batch first in temper?** We say once the rewarming hold is over, and not during it.
+- **Does a batch that cools below its working band lose its temper?** The spec names only the upper
+  limit, so it doesn't. The machine is told to heat.
+- **Who restarts a batch that overshot?** We do, at once: the reply to that reading already steers
+  toward melting.
+
+## Rules that must always hold
+1. My batch is never called in temper until it has been melted, cooled and rewarmed, in that order.
+2. A segment ends when the readings have stayed in its band for the full holding time, and no sooner.
+3. Once my batch goes over the limit, from rewarming on, it's out of temper until all three segments
+   have been run again, even if it comes back to target.
+4. Reconnecting never clears an overshoot, and nor does a restart of the server.
+5. My machine is told to heat below the running segment's band, to cool above it, and to hold in it.
+6. Time that nobody measured never counts as holding time.
