@@ -1,0 +1,3 @@
+# Temper Curve Segment Server
+
+A TCP server that guides chocolate tempering machines through melting, cooling and rewarming.

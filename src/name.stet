@@ -1,0 +1,4 @@
+// The name of a batch or of a recipe. It's one word of the protocol, so it has no spaces.
+pub type Name = Text where is_name(it), "must be 1 to 64 printable ASCII characters, with no spaces"
+
+fn is_name(text: Str) -> Bool { 1 <= text.size <= 64 and text.bytes.all(c => c is '!'..='~') }

@@ -1,0 +1,7 @@
+// Why a request was refused. The machine gets "ERR" and the case's word.
+pub table Refusal | word: Str {
+  unknown_command | "unknown-command"
+  bad_arguments   | "bad-arguments"
+  wrong_recipe    | "wrong-recipe"
+  too_many        | "too-many-batches"
+}
