@@ -1,27 +1,30 @@
-// temper --listen HOST:PORT [--data DIR]
+// temper --listen HOST:PORT --recipes FILE [--data DIR]
 //
 // Guides chocolate tempering machines through their recipes. README.md has the protocol.
 import cli
 import net
+import settings
 import system
 import tasks
 import server/listener
 import server/saved_state
+import ./recipe { Recipes }
 import ./state { database }
 import ./talk
 
 data Options is cli.Cli {
   listen: net.Address,  // where machines connect
+  recipes: cli.File,    // the JSON file of recipes
   data: cli.File?,      // the folder that holds the batches (data by default)
 }
 
-fn run_listener(address: net.Address) {
+fn run_listener(address: net.Address, recipes: Recipes) {
   has_listened = listener.serve(
     address.host,
     address.port,
     talk.options,
     port => Console.line("listening on {address.line_with_port(port)}"),
-    connection => talk.handle_connection(edit connection),
+    connection => talk.handle_connection(edit connection, recipes),
     talk.send_goodbye,
   )
   if not has_listened { tasks.quit(1) }
@@ -30,7 +33,8 @@ fn run_listener(address: net.Address) {
 fn main() {
   system.private_file_modes()  // so that this machine's other users can't read what it saves
   options = cli.read<Options>("temper")
+  recipes = settings.json_file<Recipes>(options.recipes.path())
   with saved_state.Store = database.open_in(options.data?.path() else "data") {
-    database.upkeep().run(() => run_listener(options.listen))
+    database.upkeep().run(() => run_listener(options.listen, recipes))
   }
 }

@@ -1,11 +1,18 @@
 // These tests run the real main on a simulated network, disk and clock.
 import tasks
 import server/scenarios { power_loss, start, write_bytes }
+import ./samples { dark_json }
 
 with scenarios
 
 fn with_server(scenario: fn()) {
-  scenarios.run(main, settings: ["--listen", "127.0.0.1:8090"], scenario)
+  recipes = "\{\"dark\": {dark_json}, \"milk\": {dark_json}}"
+  scenarios.run(
+    main,
+    settings: ["--listen", "127.0.0.1:8090", "--recipes", "recipes.json"],
+    files: [("recipes.json", recipes.bytes)],
+    scenario,
+  )
 }
 
 // Sends a request on the named connection, which stays open. Returns the reply, which is empty if
@@ -21,6 +28,13 @@ test "a batch is still tied to its recipe after a power failure" {
     start([])
     expect send("after", "BATCH b milk") == "ERR wrong-recipe"
     expect send("after", "BATCH b dark") == "OK"
+  })
+}
+
+test "a batch needs a recipe from the file" {
+  with_server(() => {
+    expect send("machine", "BATCH b ruby") == "ERR unknown-recipe"
+    expect send("machine", "BATCH b dark") == "OK"
   })
 }
 

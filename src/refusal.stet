@@ -2,6 +2,7 @@
 pub table Refusal | word: Str {
   unknown_command | "unknown-command"
   bad_arguments   | "bad-arguments"
+  unknown_recipe  | "unknown-recipe"
   wrong_recipe    | "wrong-recipe"
   too_many        | "too-many-batches"
 }

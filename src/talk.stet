@@ -4,6 +4,7 @@ import net
 import server/listener
 import server/rules
 import ./protocol
+import ./recipe { Recipes }
 import ./refusal { Refusal }
 import ./state { database }
 
@@ -16,11 +17,11 @@ pub const options: listener.Options = listener.Options {
   files_per_connection: 0,
 }
 
-pub fn handle_connection(edit connection: listener.Connection) {
+pub fn handle_connection(edit connection: listener.Connection, recipes: Recipes) {
   loop {
     connection.mark_idle()  // A shutdown doesn't wait for a connection that is between requests.
     line = connection.read_line(max_line_size)
-    reply = respond(line) catch e {
+    reply = respond(line, recipes) catch e {
       match e {
         // The client may be speaking another protocol, so its later lines mustn't run as commands.
         Refusal(:unknown_command) => return connection.send("ERR {Refusal.unknown_command.word}\n")
@@ -36,10 +37,10 @@ pub fn handle_connection(edit connection: listener.Connection) {
   }
 }
 
-fn respond(line: [u8]) -> Text {
+fn respond(line: [u8], recipes: Recipes) -> Text {
   match protocol.parse(line) {
     :batch(name, recipe_name) => {
-      database.change(rules.no_caller(), (state, _) => state.open(name, recipe_name))
+      database.change(rules.no_caller(), (state, _) => state.open(name, recipe_name, recipes))
       "OK"
     }
   }

@@ -1,0 +1,36 @@
+// A chocolatier's recipe. One that couldn't temper anything is refused where it's read.
+import bytes { Bytes }
+import json { Json }
+import ./name { Name }
+
+pub type Celsius = Decimal(4)  // Common probes report sixteenths of a degree.
+type Thousandths = Decimal(3)
+pub type Seconds = Thousandths where it >= 0
+
+pub type Segment = melt | cool | rewarm
+
+// What one segment asks for. The band includes both of its ends.
+pub data Target { low: Celsius, high: Celsius, hold_seconds: Seconds }
+  where low <= high, "low can't be above high"
+
+pub data Recipe {
+  melt: Target,
+  cool: Target,
+  rewarm: Target,
+  limit: Celsius,  // From rewarming on, a reading above this is an overshoot.
+}
+  where cool.low <= rewarm.low and cool.high <= rewarm.high, "cool can't be warmer than rewarm",
+    rewarm.high <= limit, "the limit can't be below the top of rewarm's band",
+    limit < melt.low, "the limit must be below melt's band"
+
+pub Recipe is Json, Bytes
+
+pub type Recipes = Map<Name, Recipe>
+
+pub fn Recipe.target(self, segment: Segment) -> Target {
+  match segment {
+    :melt => @melt
+    :cool => @cool
+    :rewarm => @rewarm
+  }
+}

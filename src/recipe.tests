@@ -1,0 +1,19 @@
+import ./samples { dark_json }
+
+fn complaint(part: Str, replacement: Str) -> Text {
+  _ = json.decode<Recipe>(dark_json.replace(part, replacement)) catch e { return "{e}" }
+  "none"
+}
+
+test "a recipe that can't temper is refused, with the reason" {
+  expect complaint(`"low": 45`, `"low": 51`).contains("low can't be above high")
+  expect complaint(`"high": 28`, `"high": 32.5`).contains("cool can't be warmer than rewarm")
+  expect complaint(`"limit": 33`, `"limit": 31.9`).contains("below the top of rewarm's band")
+  expect complaint(`"limit": 33`, `"limit": 45`).contains("must be below melt's band")
+  expect complaint(`"hold_seconds": 20`, `"hold_seconds": -1`).contains("cool.hold_seconds")
+}
+
+test "the limit may be the top of the working band, and the two lower bands may overlap" {
+  expect complaint(`"limit": 33`, `"limit": 32`) == "none"
+  expect complaint(`"high": 28`, `"high": 31.5`) == "none"
+}

@@ -1,0 +1,16 @@
+// The recipe that the tests share.
+import json
+import ./recipe { Recipe }
+
+pub const dark_json = """
+  \{
+    "melt": \{ "low": 45, "high": 50, "hold_seconds": 30 },
+    "cool": \{ "low": 27, "high": 28, "hold_seconds": 20 },
+    "rewarm": \{ "low": 31, "high": 32, "hold_seconds": 10 },
+    "limit": 33
+  }
+  """
+
+pub fn dark() -> Recipe {
+  json.try_decode<Recipe>(dark_json) else panic("the sample is valid")
+}
