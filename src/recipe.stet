@@ -4,8 +4,10 @@ import json { Json }
 import ./name { Name }
 
 pub type Celsius = Decimal(4)  // Common probes report sixteenths of a degree.
-type Thousandths = Decimal(3)
+pub type Thousandths = Decimal(3)
 pub type Seconds = Thousandths where it >= 0
+
+pub fn parse_seconds(text: Str) -> Seconds? { Seconds.of(try Thousandths.read(text)) }
 
 pub type Segment = melt | cool | rewarm
 

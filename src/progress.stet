@@ -1,0 +1,66 @@
+// How far a batch has got through its recipe, and what each reading does to that. Other modules
+// can't write the fields, so `Progress.after` is the only way forward.
+must not panic
+
+import bytes { Bytes }
+import ./recipe { Celsius, Recipe, Seconds, Segment, Target }
+
+// `at` is by the machine's clock, which may count from any moment.
+pub data Reading { at: Seconds, celsius: Celsius }
+
+// A loss is reported until the batch is in temper again.
+pub table Temper | word: Str {
+  not_yet        | "not-yet"
+  in_temper      | "in-temper"
+  lost_overshoot | "lost-overshoot"
+}
+
+pub type Action = heat | cool | hold
+
+pub type Progress {
+  pub readonly segment: Segment = :melt,
+  pub readonly temper: Temper = :not_yet,
+  pub readonly latest: Seconds? = none,      // The highest timestamp so far.
+  pub readonly held_since: Seconds? = none,  // When the current stay in the band began.
+}
+  claim if @temper is :in_temper { @segment is :rewarm }
+
+pub Progress is Bytes
+
+pub fn Progress.new() -> Progress { Progress {} }
+
+// A late reading can count against a batch, but never for it. Otherwise a machine could clear an
+// overshoot by sending its earlier readings again.
+pub fn Progress.is_late(self, reading: Reading) -> Bool {
+  @latest is some(latest) and reading.at <= latest
+}
+
+pub fn Progress.after(self, recipe: Recipe, reading: Reading) -> Progress {
+  is_late = @is_late(reading)
+  latest: Seconds? = if is_late { @latest } else { reading.at }
+  if @segment is :rewarm and reading.celsius > recipe.limit {
+    return Progress { segment: :melt, temper: :lost_overshoot, latest }
+  }
+
+  target = recipe.target(@segment)
+  if not target.low <= reading.celsius <= target.high {
+    return Progress { ..self, latest, held_since: none }
+  }
+
+  if is_late { return self }
+
+  held_since = @held_since else reading.at
+  if reading.at - held_since < target.hold_seconds {
+    return Progress { ..self, latest, held_since }
+  }
+
+  match @segment {
+    :melt => Progress { segment: :cool, temper: @temper, latest }
+    :cool => Progress { segment: :rewarm, temper: @temper, latest }
+    :rewarm => Progress { segment: :rewarm, temper: :in_temper, latest, held_since }
+  }
+}
+
+pub fn action_toward(target: Target, celsius: Celsius) -> Action {
+  if celsius < target.low { :heat } else if celsius > target.high { :cool } else { :hold }
+}

@@ -1,0 +1,69 @@
+import ./samples { dark }
+
+// The sample recipe holds 45 to 50 for 30 s, 27 to 28 for 20 s and 31 to 32 for 10 s.
+const melted = "0:46 10:46 20:46 30:46"
+const cooled = "{melted} 40:27.5 50:27.5 60:27.5"
+const tempered = "{cooled} 70:31.5 80:31.5"
+
+// Returns the segment and the temper after readings that are written as "seconds:degrees".
+fn outcome(readings: Str) -> Text {
+  var progress = Progress.new()
+  for word in readings.words() {
+    (at, celsius) = word.cut(':')
+    progress = progress.after(dark(), Reading {
+      at: recipe.parse_seconds(at) else panic("bad time in {word}"),
+      celsius: Celsius.read(celsius else "") else panic("bad temperature in {word}"),
+    })
+  }
+
+  "{progress.segment.name} {progress.temper.word}"
+}
+
+test "a batch is in temper once all three segments have been held" {
+  expect outcome("") == "melt not-yet"
+  expect outcome(melted) == "cool not-yet"
+  expect outcome(cooled) == "rewarm not-yet"
+  expect outcome("{cooled} 70:31.5 79.999:31.5") == "rewarm not-yet"
+  expect outcome(tempered) == "rewarm in-temper"
+}
+
+test "holding the working temperature doesn't skip the earlier segments" {
+  expect outcome("0:31.5 10:31.5 20:31.5 30:31.5 40:31.5") == "melt not-yet"
+}
+
+test "a band includes its ends, and leaving it starts the holding time again" {
+  expect outcome("0:45 10:50 20:45 30:50") == "cool not-yet"
+
+  interrupted = "0:46 10:46 20:{each("44.9999", "50.0001")} 30:46 40:46 50:46"
+  expect outcome("{interrupted} 59.999:46") == "melt not-yet"
+  expect outcome("{interrupted} 60:46") == "cool not-yet"
+}
+
+test "the limit applies from rewarming on, and only above it" {
+  expect outcome("{melted} 40:60") == "cool not-yet"
+  expect outcome("{cooled} 70:33.0001") == "melt lost-overshoot"
+  expect outcome("{tempered} 90:33.0001") == "melt lost-overshoot"
+  expect outcome("{tempered} 90:33 100:20") == "rewarm in-temper"
+}
+
+test "an overshoot lasts until all three segments are run again" {
+  expect outcome("{tempered} 90:34 100:31.5 110:31.5 120:31.5") == "melt lost-overshoot"
+
+  again = "{tempered} 90:34 100:46 110:46 120:46 130:46 140:27 150:27 160:27 170:31"
+  expect outcome(again) == "rewarm lost-overshoot"
+  expect outcome("{again} 180:31") == "rewarm in-temper"
+}
+
+test "a late reading counts against a batch, but never for it" {
+  expect outcome("{tempered} 90:34 {tempered}") == "melt lost-overshoot"
+  expect outcome("{tempered} {each(75, 80)}:34") == "melt lost-overshoot"
+  expect outcome("0:46 10:46 20:46 15:40 30:46") == "melt not-yet"
+  expect outcome("10:40 5:46 20:46 30:46 40:46") == "melt not-yet"
+  expect outcome("0:46 10:46 20:46 15:46 30:46") == "cool not-yet"
+}
+
+test "the machine is steered toward the band" {
+  expect action_toward(dark().cool, 26.9999) == :heat
+  expect action_toward(dark().cool, each(27, 28)) == :hold
+  expect action_toward(dark().cool, 28.0001) == :cool
+}
