@@ -13,6 +13,7 @@ pub table Temper | word: Str {
   not_yet        | "not-yet"
   in_temper      | "in-temper"
   lost_overshoot | "lost-overshoot"
+  lost_gap       | "lost-gap"
 }
 
 pub type Action = heat | cool | hold
@@ -35,6 +36,12 @@ pub fn Progress.is_late(self, reading: Reading) -> Bool {
   @latest is some(latest) and reading.at <= latest
 }
 
+// A clock that jumps back leaves a gap too, since it hides how much time has passed.
+fn Progress.is_after_gap(self, recipe: Recipe, reading: Reading) -> Bool {
+  latest = @latest else return false
+  reading.at - latest > recipe.max_gap_seconds or latest - reading.at > recipe.max_gap_seconds
+}
+
 pub fn Progress.after(self, recipe: Recipe, reading: Reading) -> Progress {
   is_late = @is_late(reading)
   latest: Seconds? = if is_late { @latest } else { reading.at }
@@ -42,14 +49,21 @@ pub fn Progress.after(self, recipe: Recipe, reading: Reading) -> Progress {
     return Progress { segment: :melt, temper: :lost_overshoot, latest }
   }
 
+  // During a gap, the batch may have left its band, or gone over the limit.
+  is_after_gap = @is_after_gap(recipe, reading)
+  if @segment is :rewarm and is_after_gap {
+    return Progress { segment: :melt, temper: :lost_gap, latest }
+  }
+
   target = recipe.target(@segment)
   if not target.low <= reading.celsius <= target.high {
     return Progress { ..self, latest, held_since: none }
   }
 
-  if is_late { return self }
+  unbroken_since: Seconds? = if is_after_gap { none } else { @held_since }
+  if is_late { return Progress { ..self, held_since: unbroken_since } }
 
-  held_since = @held_since else reading.at
+  held_since = unbroken_since else reading.at
   if reading.at - held_since < target.hold_seconds {
     return Progress { ..self, latest, held_since }
   }

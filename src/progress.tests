@@ -1,6 +1,7 @@
 import ./samples { dark }
 
-// The sample recipe holds 45 to 50 for 30 s, 27 to 28 for 20 s and 31 to 32 for 10 s.
+// The sample recipe holds 45 to 50 for 30 s, 27 to 28 for 20 s and 31 to 32 for 10 s. Its limit
+// is 33, and its readings may be 15 s apart.
 const melted = "0:46 10:46 20:46 30:46"
 const cooled = "{melted} 40:27.5 50:27.5 60:27.5"
 const tempered = "{cooled} 70:31.5 80:31.5"
@@ -60,6 +61,27 @@ test "a late reading counts against a batch, but never for it" {
   expect outcome("0:46 10:46 20:46 15:40 30:46") == "melt not-yet"
   expect outcome("10:40 5:46 20:46 30:46 40:46") == "melt not-yet"
   expect outcome("0:46 10:46 20:46 15:46 30:46") == "cool not-yet"
+}
+
+test "a gap starts the holding time again" {
+  expect outcome("0:46 15:46 30:46") == "cool not-yet"
+  expect outcome("0:46 15:46 30.001:46 45:46 60:46") == "melt not-yet"
+  expect outcome("0:46 15:46 30.001:46 45:46 60:46 60.001:46") == "cool not-yet"
+  expect outcome("{melted} 40:27 9000:27") == "cool not-yet"
+}
+
+test "from rewarming on, a gap loses the temper" {
+  expect outcome("{cooled} 76:31.5") == "melt lost-gap"
+  expect outcome("{tempered} 95:31.5") == "rewarm in-temper"
+  expect outcome("{tempered} 95.001:31.5") == "melt lost-gap"
+  expect outcome("{tempered} 9000000000000000:31.5") == "melt lost-gap"
+  expect outcome("{tempered} 200:34") == "melt lost-overshoot"
+}
+
+test "a clock that jumps back leaves a gap" {
+  expect outcome("{tempered} 65:31.5") == "rewarm in-temper"
+  expect outcome("{tempered} 64.999:31.5") == "melt lost-gap"
+  expect outcome("0:46 10:46 20:46 1:46 30:46") == "melt not-yet"
 }
 
 test "the machine is steered toward the band" {

@@ -19,11 +19,13 @@ pub data Recipe {
   melt: Target,
   cool: Target,
   rewarm: Target,
-  limit: Celsius,  // From rewarming on, a reading above this is an overshoot.
+  limit: Celsius,                 // From rewarming on, a reading above this is an overshoot.
+  max_gap_seconds: Seconds = 30,  // Readings that are further apart than this leave a gap.
 }
   where cool.low <= rewarm.low and cool.high <= rewarm.high, "cool can't be warmer than rewarm",
     rewarm.high <= limit, "the limit can't be below the top of rewarm's band",
-    limit < melt.low, "the limit must be below melt's band"
+    limit < melt.low, "the limit must be below melt's band",
+    max_gap_seconds > 0, "max_gap_seconds must be above 0"
 
 pub Recipe is Json, Bytes
 

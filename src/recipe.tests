@@ -11,6 +11,7 @@ test "a recipe that can't temper is refused, with the reason" {
   expect complaint(`"limit": 33`, `"limit": 31.9`).contains("below the top of rewarm's band")
   expect complaint(`"limit": 33`, `"limit": 45`).contains("must be below melt's band")
   expect complaint(`"hold_seconds": 20`, `"hold_seconds": -1`).contains("cool.hold_seconds")
+  expect complaint(`_seconds": 15`, `_seconds": 0`).contains("max_gap_seconds must be above 0")
 }
 
 test "the limit may be the top of the working band, and the two lower bands may overlap" {

@@ -7,7 +7,8 @@ pub const dark_json = """
     "melt": \{ "low": 45, "high": 50, "hold_seconds": 30 },
     "cool": \{ "low": 27, "high": 28, "hold_seconds": 20 },
     "rewarm": \{ "low": 31, "high": 32, "hold_seconds": 10 },
-    "limit": 33
+    "limit": 33,
+    "max_gap_seconds": 15
   }
   """
 
