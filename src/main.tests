@@ -1,6 +1,6 @@
 // These tests run the real main on a simulated network, disk and clock.
 import tasks
-import server/scenarios { power_loss, start, write_bytes }
+import server/scenarios { close, kill, power_loss, send_sigterm, start, write_bytes }
 import ./samples { dark_json }
 
 with scenarios
@@ -21,20 +21,94 @@ fn send(connection: Str, request: Str) -> Text {
   write_bytes(connection, "{request}\n", 10s).bytes().utf8_lossy().trim_end()
 }
 
+// Starts batch b and runs it through the sample recipe. Its last reading is at 80.
+fn temper(connection: Str) {
+  expect send(connection, "BATCH b dark") == "OK new"
+  for (request, reply) in [
+    ("READ 0 22", "OK heat melt not-yet"),
+    ("READ 5 46", "OK hold melt not-yet"),
+    ("READ 20 47", "OK hold melt not-yet"),
+    ("READ 35 46", "OK cool cool not-yet"),
+    ("READ 40 27.5", "OK hold cool not-yet"),
+    ("READ 50 27.5", "OK hold cool not-yet"),
+    ("READ 60 27.5", "OK heat rewarm not-yet"),
+    ("READ 70 31.5", "OK hold rewarm not-yet"),
+    ("READ 80 31.5", "OK hold rewarm in-temper"),
+  ] {
+    expect send(connection, request) == reply
+  }
+}
+
+test "a machine is guided into temper, and kept there" {
+  with_server(() => {
+    temper("machine")
+    expect send("machine", "READ 90 33") == "OK cool rewarm in-temper"
+    expect send("machine", "READ 90 33") == "OK cool rewarm in-temper late"
+    expect send("machine", "READ 100 30") == "OK heat rewarm in-temper"
+    expect send("machine", "READ 200 31.5") == "OK heat melt lost-gap"
+  })
+}
+
+test "reconnecting never clears an overshoot, however the server ended meanwhile" {
+  with_server(() => {
+    temper("before")
+    expect send("before", "READ 85.5 33.5") == "OK heat melt lost-overshoot"
+    close("before")
+
+    ending = each("none", "sigterm", "kill", "power loss")
+    if ending == "sigterm" { send_sigterm() }
+    if ending == "kill" { kill() }
+    if ending == "power loss" { power_loss() }
+    if ending != "none" { start([]) }
+
+    expect send("after", "BATCH b dark") == "OK resumed 85.5"
+    expect send("after", "READ 90 31.5") == "OK heat melt lost-overshoot"
+  })
+}
+
+test "a quick reconnection keeps the temper, and another batch's heat doesn't touch it" {
+  with_server(() => {
+    temper("before")
+    expect send("before", "BATCH other dark\nREAD 85 60") == "OK new\nOK cool melt not-yet"
+    close("before")
+    expect send("after", "BATCH b dark\nREAD 90 31.5") == "OK resumed 80\nOK hold rewarm in-temper"
+  })
+}
+
+test "an overshoot on the old connection counts, whichever connection is served first" {
+  with_server(() => {
+    temper("old")
+    expect send("new", "BATCH b dark") == "OK resumed 80"
+    simulate(only: [], () => {
+      _ = tasks.all(() => send("old", "READ 85 34"), () => send("new", "READ 90 31.5"))
+    })
+
+    expect send("new", "READ 95 31.5") == "OK heat melt lost-overshoot"
+  })
+}
+
+test "a reading needs a batch, and doesn't go to the last one after a refused BATCH" {
+  with_server(() => {
+    expect send("stranger", "READ 0 20") == "ERR no-batch"
+    expect send("machine", "BATCH b dark\nBATCH c ruby\nREAD 0 20") == "OK new\nERR unknown-recipe"
+    expect send("again", "BATCH b dark") == "OK new"
+  })
+}
+
 test "a batch is still tied to its recipe after a power failure" {
   with_server(() => {
-    expect send("before", "BATCH b dark") == "OK"
+    expect send("before", "BATCH b dark") == "OK new"
     power_loss()
     start([])
     expect send("after", "BATCH b milk") == "ERR wrong-recipe"
-    expect send("after", "BATCH b dark") == "OK"
+    expect send("again", "BATCH b dark") == "OK new"
   })
 }
 
 test "a batch needs a recipe from the file" {
   with_server(() => {
-    expect send("machine", "BATCH b ruby") == "ERR unknown-recipe"
-    expect send("machine", "BATCH b dark") == "OK"
+    expect send("stranger", "BATCH b ruby") == "ERR unknown-recipe"
+    expect send("machine", "BATCH b dark") == "OK new"
   })
 }
 
@@ -44,7 +118,7 @@ test "when two machines start one batch with different recipes, one is refused" 
       only: [],
       () => tasks.map(["dark", "milk"], recipe => send(recipe, "BATCH b {recipe}")),
     )
-    expect replies.sorted() == ["ERR wrong-recipe", "OK"]
+    expect replies.sorted() == ["ERR wrong-recipe", "OK new"]
   })
 }
 
@@ -56,6 +130,6 @@ test "a line that isn't a command, or is too long, closes the connection" {
       expect reply.is_closed()
     }
 
-    expect send("machine", "BATCH b milk") == "OK"
+    expect send("machine", "BATCH b milk") == "OK new"
   })
 }

@@ -1,16 +1,35 @@
-// The wording of the requests. README.md describes it for those who build machines.
+// The wording of the requests and replies. README.md describes it for those who build machines.
 import ./name { Name }
+import ./progress { Reading }
+import ./recipe { Celsius, Seconds }
 import ./refusal { Refusal }
+import ./state { Answer }
 
-pub type Request = batch(name: Name, recipe_name: Name)
+pub type Request = batch(name: Name, recipe_name: Name) | read(Reading)
 
 pub fn parse(line: [u8]) -> Request {
   text = line.utf8() else fail Refusal.unknown_command
   match text.words().list() {
     ["BATCH", name, recipe_name] => :batch(parse_name(name), parse_name(recipe_name))
-    ["BATCH", ..] => fail Refusal.bad_arguments
+    ["READ", at, celsius] => :read(parse_reading(at, celsius) else fail Refusal.bad_arguments)
+    ["BATCH" | "READ", ..] => fail Refusal.bad_arguments
     else => fail Refusal.unknown_command
   }
 }
 
 fn parse_name(word: Str) -> Name { Name.of(word) else fail Refusal.bad_arguments }
+
+fn parse_reading(at: Str, celsius: Str) -> Reading? {
+  Reading { at: try recipe.parse_seconds(at), celsius: try Celsius.read(celsius) }
+}
+
+// `latest` tells a machine that has reconnected where to carry on from.
+pub fn batch_reply(latest: Seconds?) -> Text {
+  at = latest else return "OK new"
+  "OK resumed {at.text().without_trailing_zeros()}"
+}
+
+pub fn reading_reply(answer: Answer) -> Text {
+  note = if answer.is_late { " late" } else { "" }
+  "OK {answer.action.name} {answer.segment.name} {answer.temper.word}{note}"
+}

@@ -5,6 +5,22 @@ test "BATCH takes two names" {
   expect parse(each("BATCH", "BATCH b", "BATCH b dark x", "BATCH é dark")) fails :bad_arguments
 }
 
+test "READ takes a time and a temperature" {
+  expect parse("READ 1800000000.25 31.0625")
+    == :read(Reading { at: 1800000000.25, celsius: 31.0625 })
+  expect parse("READ 0 -4") == :read(Reading { at: 0, celsius: -4 })
+  expect parse(each("READ", "READ 1", "READ 1 2 3")) fails :bad_arguments
+  expect parse(
+    "READ {each("-1", "noon", "1.0001", "99999999999999999999")} 31"
+  ) fails :bad_arguments
+}
+
+test "a temperature is never rounded, since that could hide an overshoot" {
+  expect parse(
+    "READ 1 {each("33.00001", "NaN", "inf", "99999999999999999999")}"
+  ) fails :bad_arguments
+}
+
 test "anything else is an unknown command" {
   expect parse(each("", "HELLO", "batch b dark")) fails :unknown_command
   expect parse([0xff]) fails :unknown_command

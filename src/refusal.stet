@@ -4,5 +4,6 @@ pub table Refusal | word: Str {
   bad_arguments   | "bad-arguments"
   unknown_recipe  | "unknown-recipe"
   wrong_recipe    | "wrong-recipe"
+  no_batch        | "no-batch"
   too_many        | "too-many-batches"
 }

@@ -3,6 +3,7 @@ import error
 import net
 import server/listener
 import server/rules
+import ./name { Name }
 import ./protocol
 import ./recipe { Recipes }
 import ./refusal { Refusal }
@@ -17,15 +18,19 @@ pub const options: listener.Options = listener.Options {
   files_per_connection: 0,
 }
 
+// All that a connection remembers is which batch its readings are for.
+type Session { batch_name: Name? = none }
+
+// Any error closes the connection. After a refused BATCH, the readings that follow would go to the
+// wrong batch, and after an unknown command, the client may be speaking another protocol.
 pub fn handle_connection(edit connection: listener.Connection, recipes: Recipes) {
+  var session = Session {}
   loop {
     connection.mark_idle()  // A shutdown doesn't wait for a connection that is between requests.
     line = connection.read_line(max_line_size)
-    reply = respond(line, recipes) catch e {
+    reply = session.respond(line, recipes) catch e {
       match e {
-        // The client may be speaking another protocol, so its later lines mustn't run as commands.
-        Refusal(:unknown_command) => return connection.send("ERR {Refusal.unknown_command.word}\n")
-        Refusal(refusal) => "ERR {refusal.word}"
+        Refusal(refusal) => return connection.send("ERR {refusal.word}\n")
         error.Error(failure) => {
           Log.line("can't save a change: {failure}")
           return connection.send("ERR not-saved\n")
@@ -37,11 +42,18 @@ pub fn handle_connection(edit connection: listener.Connection, recipes: Recipes)
   }
 }
 
-fn respond(line: [u8], recipes: Recipes) -> Text {
+fn Session.respond(edit self, line: [u8], recipes: Recipes) -> Text {
   match protocol.parse(line) {
     :batch(name, recipe_name) => {
-      database.change(rules.no_caller(), (state, _) => state.open(name, recipe_name, recipes))
-      "OK"
+      latest =
+        database.change(rules.no_caller(), (state, _) => state.open(name, recipe_name, recipes))
+      @batch_name = name
+      protocol.batch_reply(latest)
+    }
+    :read(reading) => {
+      name = @batch_name else fail Refusal.no_batch
+      answer = database.change(rules.no_caller(), (state, _) => state.record(name, reading))
+      protocol.reading_reply(answer)
     }
   }
 }
