@@ -11,6 +11,7 @@ import server/saved_state
 import ./recipe { Recipes }
 import ./state { database }
 import ./talk
+import ./unsaved { Unsaved }
 
 data Options is cli.Cli {
   listen: net.Address,  // where machines connect
@@ -34,7 +35,8 @@ fn main() {
   system.private_file_modes()  // so that this machine's other users can't read what it saves
   options = cli.read<Options>("temper")
   recipes = settings.json_file<Recipes>(options.recipes.path())
-  with saved_state.Store = database.open_in(options.data?.path() else "data") {
+  with saved_state.Store = database.open_in(options.data?.path() else "data"),
+      Unsaved = unsaved.Readings.new() {
     database.upkeep().run(() => run_listener(options.listen, recipes))
   }
 }

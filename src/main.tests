@@ -1,6 +1,8 @@
 // These tests run the real main on a simulated network, disk and clock.
 import tasks
-import server/scenarios { close, kill, power_loss, send_sigterm, start, write_bytes }
+import server/scenarios {
+  close, kill, power_loss, send_sigterm, set_disk_fault, start, write_bytes,
+}
 import ./samples { dark_json }
 
 with scenarios
@@ -84,6 +86,38 @@ test "an overshoot on the old connection counts, whichever connection is served 
     })
 
     expect send("new", "READ 95 31.5") == "OK heat melt lost-overshoot"
+  })
+}
+
+test "an overshoot that couldn't be saved still counts, and only once" {
+  with_server(() => {
+    temper("before")
+    set_disk_fault(:full)
+    expect send("before", "READ 85 34") == "ERR not-saved"
+    expect send("during", "BATCH b dark\nREAD 88 32") == "OK resumed 80\nERR not-saved"
+
+    set_disk_fault(:ok)
+    expect send("after", "BATCH b dark") == "OK resumed 80"
+    expect send("after", "READ 90 31.5") == "OK heat melt lost-overshoot"
+    expect send("after", "READ 100 46\nREAD 115 46\nREAD 130 46").ends_with("cool lost-overshoot")
+  })
+}
+
+// This runs many times, with a crash, a power loss, a full disk or a failed sync at each step.
+test "whatever fails, an overshoot is kept once it's answered, or sent again" {
+  with_server(() => {
+    temper("before")
+    reply = simulate(() => send("before", "READ 85 34"))
+
+    expect send("after", "BATCH b dark").starts_with("OK resumed")
+    if reply != "OK heat melt lost-overshoot" {
+      expect send("after", "READ 85 34").starts_with("OK heat melt lost-overshoot")
+    }
+
+    power_loss()
+    start([])
+    expect send("last", "BATCH b dark") == "OK resumed 85"
+    expect send("last", "READ 90 31.5") == "OK heat melt lost-overshoot"
   })
 }
 

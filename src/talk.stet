@@ -4,10 +4,12 @@ import net
 import server/listener
 import server/rules
 import ./name { Name }
+import ./progress { Reading }
 import ./protocol
 import ./recipe { Recipes }
 import ./refusal { Refusal }
-import ./state { database }
+import ./state { Answer, database }
+import ./unsaved { Unsaved }
 
 const max_line_size = 256
 
@@ -52,10 +54,20 @@ fn Session.respond(edit self, line: [u8], recipes: Recipes) -> Text {
     }
     :read(reading) => {
       name = @batch_name else fail Refusal.no_batch
-      answer = database.change(rules.no_caller(), (state, _) => state.record(name, reading))
-      protocol.reading_reply(answer)
+      protocol.reading_reply(record(name, reading))
     }
   }
+}
+
+fn record(name: Name, reading: Reading) -> Answer {
+  hottest = Unsaved.note(name, reading)
+  answer = database.change(rules.no_caller(), (state, _) => {
+    if hottest != reading { _ = state.record(name, hottest) }
+    state.record(name, reading)
+  })
+
+  Unsaved.mark_saved(name, hottest)
+  answer
 }
 
 // The listener calls this whenever a connection ends, unless handle_connection returned normally.
