@@ -121,6 +121,16 @@ test "whatever fails, an overshoot is kept once it's answered, or sent again" {
   })
 }
 
+test "END frees a name, and the next batch inherits nothing" {
+  with_server(() => {
+    temper("first")
+    expect send("second", "BATCH b dark") == "OK resumed 80"
+    expect send("first", "END\nEND") == "OK\nERR no-batch"
+    expect send("second", "READ 90 60") == "ERR no-batch"
+    expect send("third", "BATCH b milk\nREAD 0 31.5") == "OK new\nOK heat melt not-yet"
+  })
+}
+
 test "a reading needs a batch, and doesn't go to the last one after a refused BATCH" {
   with_server(() => {
     expect send("stranger", "READ 0 20") == "ERR no-batch"

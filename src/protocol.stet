@@ -5,14 +5,15 @@ import ./recipe { Celsius, Seconds }
 import ./refusal { Refusal }
 import ./state { Answer }
 
-pub type Request = batch(name: Name, recipe_name: Name) | read(Reading)
+pub type Request = batch(name: Name, recipe_name: Name) | read(Reading) | end
 
 pub fn parse(line: [u8]) -> Request {
   text = line.utf8() else fail Refusal.unknown_command
   match text.words().list() {
     ["BATCH", name, recipe_name] => :batch(parse_name(name), parse_name(recipe_name))
     ["READ", at, celsius] => :read(parse_reading(at, celsius) else fail Refusal.bad_arguments)
-    ["BATCH" | "READ", ..] => fail Refusal.bad_arguments
+    ["END"] => :end
+    ["BATCH" | "READ" | "END", ..] => fail Refusal.bad_arguments
     else => fail Refusal.unknown_command
   }
 }

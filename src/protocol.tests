@@ -21,6 +21,11 @@ test "a temperature is never rounded, since that could hide an overshoot" {
   ) fails :bad_arguments
 }
 
+test "END takes nothing" {
+  expect parse("END") == :end
+  expect parse("END b") fails :bad_arguments
+}
+
 test "anything else is an unknown command" {
   expect parse(each("", "HELLO", "batch b dark")) fails :unknown_command
   expect parse([0xff]) fails :unknown_command

@@ -49,3 +49,6 @@ pub fn State.record(edit self, name: Name, reading: Reading) -> Answer {
     is_late: batch.progress.is_late(reading),
   }
 }
+
+// A later batch of the same name starts from the beginning, so this can't put one in temper.
+pub fn State.end(edit self, name: Name) { @batches.remove(name) }

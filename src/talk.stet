@@ -56,6 +56,10 @@ fn Session.respond(edit self, line: [u8], recipes: Recipes) -> Text {
       name = @batch_name else fail Refusal.no_batch
       protocol.reading_reply(record(name, reading))
     }
+    :end => {
+      end(@batch_name.take() else fail Refusal.no_batch)
+      "OK"
+    }
   }
 }
 
@@ -64,10 +68,18 @@ fn record(name: Name, reading: Reading) -> Answer {
   answer = database.change(rules.no_caller(), (state, _) => {
     if hottest != reading { _ = state.record(name, hottest) }
     state.record(name, reading)
-  })
+  }) catch Refusal(refusal) {
+    Unsaved.forget(name)  // Another connection has ended the batch.
+    fail refusal
+  }
 
   Unsaved.mark_saved(name, hottest)
   answer
+}
+
+fn end(name: Name) {
+  database.change(rules.no_caller(), (state, _) => state.end(name))
+  Unsaved.forget(name)
 }
 
 // The listener calls this whenever a connection ends, unless handle_connection returned normally.
