@@ -43,6 +43,42 @@ fn Progress.is_after_gap(self, recipe: Recipe, reading: Reading) -> Bool {
 }
 
 pub fn Progress.after(self, recipe: Recipe, reading: Reading) -> Progress {
+  spec is_new = not (@latest is some(at) and reading.at <= at)
+  spec has_gap = @latest is some(at) and (reading.at - at).abs() > recipe.max_gap_seconds
+  spec is_overshoot = @segment is :rewarm and reading.celsius > recipe.limit
+  spec is_lost = is_overshoot or (@segment is :rewarm and has_gap)
+
+  // An overshoot always sends the batch back to the start, whatever its timestamp.
+  claim if is_overshoot { result.temper is :lost_overshoot }
+  claim if is_lost { result.segment is :melt and result.held_since is none }
+
+  // Otherwise a segment ends exactly when a new reading completes the stay in its band.
+  spec wanted = target_of(recipe, @segment)
+  spec is_in_band = wanted.low <= reading.celsius <= wanted.high
+  spec start = if @held_since is some(at) and not has_gap { at } else { reading.at }
+  spec is_held = is_new and is_in_band and reading.at - start >= wanted.hold_seconds
+
+  claim if not is_lost {
+    result.segment == if is_held { following(@segment) } else { @segment }
+  }
+
+  claim (result.temper is :in_temper)
+    == (not is_lost and (@temper is :in_temper or (@segment is :rewarm and is_held)))
+
+  // A stay goes on for just as long as the readings are in the band and leave no gap.
+  spec is_staying = is_in_band and (is_new or (@held_since is not none and not has_gap))
+
+  claim if result.segment == @segment and is_staying {
+    result.held_since == start
+  } else {
+    result.held_since is none
+  }
+
+  claim if is_new { result.latest == reading.at } else { result.latest == @latest }
+
+  // Chocolate that's over the limit is never called in temper.
+  claim if result.temper is :in_temper { reading.celsius <= recipe.limit }
+
   is_late = @is_late(reading)
   latest: Seconds? = if is_late { @latest } else { reading.at }
   if @segment is :rewarm and reading.celsius > recipe.limit {
@@ -73,6 +109,21 @@ pub fn Progress.after(self, recipe: Recipe, reading: Reading) -> Progress {
     :cool => Progress { segment: :rewarm, temper: @temper, latest }
     :rewarm => Progress { segment: :rewarm, temper: :in_temper, latest, held_since }
   }
+}
+
+// These two say again what the code does, so that the claims don't share its mistakes.
+pub spec fn target_of(recipe: Recipe, segment: Segment) -> Target {
+  if segment is :melt {
+    recipe.melt
+  } else if segment is :cool {
+    recipe.cool
+  } else {
+    recipe.rewarm
+  }
+}
+
+spec fn following(segment: Segment) -> Segment {
+  if segment is :melt { :cool } else { :rewarm }
 }
 
 pub fn action_toward(target: Target, celsius: Celsius) -> Action {

@@ -27,6 +27,18 @@ pub const database = saved_state.Database<State>.new()
 
 // Starts a batch, unless there's one of that name already. Returns its highest timestamp so far.
 pub fn State.open(edit self, name: Name, recipe_name: Name, recipes: Recipes) -> Seconds? {
+  // Naming a batch again changes nothing about it, and a new one starts from the beginning.
+  claim if (old @batches).has(name) { @batches.get(name) == (old @batches).get(name) }
+  claim if not (old @batches).has(name) and @batches.get(name) is some(batch) {
+    batch.progress.segment is :melt
+      and batch.progress.held_since is none
+      and recipes.get(recipe_name) == batch.recipe
+  }
+
+  claim every other: Name {
+    if other != name { @batches.get(other) == (old @batches).get(other) }
+  }
+
   if @batches.get(name) is some(batch) {
     if batch.recipe_name != recipe_name { fail Refusal.wrong_recipe }
     return batch.progress.latest
@@ -39,6 +51,31 @@ pub fn State.open(edit self, name: Name, recipe_name: Name, recipes: Recipes) ->
 }
 
 pub fn State.record(edit self, name: Name, reading: Reading) -> Answer {
+  // A reading moves its own batch by one step, and no other batch.
+  claim succeeds == (old @batches).has(name)
+  claim if (old @batches).get(name) is some(before) {
+    @batches.get(name)
+      == Batch { ..before, progress: before.progress.after(before.recipe, reading) }
+  }
+
+  claim every other: Name {
+    if other != name { @batches.get(other) == (old @batches).get(other) }
+  }
+
+  // The answer describes the batch as it's saved, and steers toward the band of that segment.
+  claim if succeeds and @batches.get(name) is some(saved) {
+    target = progress.target_of(saved.recipe, saved.progress.segment)
+    result.segment == saved.progress.segment
+      and result.temper == saved.progress.temper
+      and (result.action is :heat) == (reading.celsius < target.low)
+      and (result.action is :cool) == (reading.celsius > target.high)
+  }
+
+  // A machine that's rewarming is never told to add heat at the limit.
+  claim if succeeds and result.segment is :rewarm and @batches.get(name) is some(saved) {
+    if result.action is :heat { reading.celsius < saved.recipe.limit }
+  }
+
   batch = @batches.get(name) else fail Refusal.no_batch
   next = batch.progress.after(batch.recipe, reading)
   @batches.put(name, Batch { ..batch, progress: next })
