@@ -1,0 +1,118 @@
+// What "in temper" says about the readings that led to it. This module has only proofs. They speak
+// of the readings themselves, and not of what Progress remembers about them.
+import ./progress { Progress, Reading, target_of }
+import ./recipe { Recipe, Segment }
+
+// The progress after the first `count` readings.
+pub spec fn replayed(start: Progress, recipe: Recipe, readings: [Reading], count: Int) -> Progress {
+  if count <= 0 or count > readings.size { return start }
+  replayed(start, recipe, readings, count - 1).after(recipe, readings[count - 1])
+}
+
+// Each reading in first..end is in the segment's band, and none comes after a gap.
+pub spec fn stayed(
+  recipe: Recipe,
+  segment: Segment,
+  readings: [Reading],
+  first: Int,
+  end: Int,
+) -> Bool {
+  target = target_of(recipe, segment)
+  0 <= first < end <= readings.size
+    and every i in first..end { target.low <= readings[i].celsius <= target.high }
+    and every i in first + 1..end {
+      any earlier in first..i {
+        readings[i].at - readings[earlier].at <= recipe.max_gap_seconds
+      }
+    }
+}
+
+// The readings in from..end finish with a stay that lasts the segment's full holding time.
+pub spec fn held(
+  recipe: Recipe,
+  segment: Segment,
+  readings: [Reading],
+  from: Int,
+  end: Int,
+) -> Bool {
+  any first in from..end {
+    stayed(recipe, segment, readings, first, end)
+      and readings[end - 1].at - readings[first].at >= target_of(recipe, segment).hold_seconds
+  }
+}
+
+// A new batch is at the start of melting, and so is one that has just lost its temper. From there,
+// whatever readings follow, it's in temper only after they have held each band in turn, and have
+// all been within the limit since cooling ended.
+pub proof fn temper_takes_all_three_segments(start: Progress, recipe: Recipe, readings: [Reading]) {
+  require start.segment is :melt and start.held_since is none
+
+  claim if replayed(start, recipe, readings, readings.size).temper is :in_temper {
+    any melted in 0..=readings.size {
+      any cooled in melted..=readings.size {
+        any rewarmed in cooled..=readings.size {
+          held(recipe, :melt, readings, 0, melted)
+            and held(recipe, :cool, readings, melted, cooled)
+            and held(recipe, :rewarm, readings, cooled, rewarmed)
+            and every i in cooled..readings.size { readings[i].celsius <= recipe.limit }
+        }
+      }
+    }
+  }
+
+  marks_are_right(start, recipe, readings, readings.size)
+}
+
+// Positions in the readings: where each segment last ended, where the current stay began, and which
+// reading has the highest timestamp.
+spec data Marks { melted: Int, cooled: Int, rewarmed: Int, stay: Int, latest: Int }
+
+spec fn marks(start: Progress, recipe: Recipe, readings: [Reading], count: Int) -> Marks {
+  if count <= 0 or count > readings.size {
+    return Marks { melted: 0, cooled: 0, rewarmed: 0, stay: 0, latest: 0 }
+  }
+
+  earlier = marks(start, recipe, readings, count - 1)
+  before = replayed(start, recipe, readings, count - 1)
+  after = replayed(start, recipe, readings, count)
+  Marks {
+    melted: if before.segment is :melt { count } else { earlier.melted },
+    cooled: if before.segment is :cool { count } else { earlier.cooled },
+    rewarmed: if before.temper is :in_temper { earlier.rewarmed } else { count },
+    stay: if after.held_since == before.held_since { earlier.stay } else { count - 1 },
+    latest: if after.latest == before.latest { earlier.latest } else { count - 1 },
+  }
+}
+
+proof fn marks_are_right(start: Progress, recipe: Recipe, readings: [Reading], count: Int) {
+  require start.segment is :melt and start.held_since is none, 0 <= count <= readings.size
+
+  spec now = replayed(start, recipe, readings, count)
+  spec at = marks(start, recipe, readings, count)
+
+  claim if now.held_since is some(since) {
+    stayed(recipe, now.segment, readings, at.stay, count)
+      and at.stay <= at.latest < count
+      and since == readings[at.stay].at
+      and now.latest == readings[at.latest].at
+      and since <= readings[at.latest].at
+      and (now.segment is not :cool or at.melted <= at.stay)
+      and (now.segment is not :rewarm or at.cooled <= at.stay)
+  }
+
+  claim if now.segment is not :melt {
+    0 <= at.melted <= count and held(recipe, :melt, readings, 0, at.melted)
+  }
+
+  claim if now.segment is :rewarm {
+    at.melted <= at.cooled <= count
+      and held(recipe, :cool, readings, at.melted, at.cooled)
+      and every i in at.cooled..count { readings[i].celsius <= recipe.limit }
+  }
+
+  claim if now.temper is :in_temper {
+    at.cooled <= at.rewarmed <= count and held(recipe, :rewarm, readings, at.cooled, at.rewarmed)
+  }
+
+  if count > 0 { marks_are_right(start, recipe, readings, count - 1) }
+}
