@@ -1,0 +1,129 @@
+#!/usr/bin/env python3
+"""Runs the built server with real sockets, a real disk and the project's own recipes.json."""
+import asyncio
+import contextlib
+import json
+import os
+import pathlib
+import subprocess
+import time
+
+PORT = int(os.environ["PORT"])
+RECIPES = pathlib.Path(__file__).resolve().parent.parent / "recipes.json"
+MACHINES = 200
+MAX_BATCHES = 100_000
+
+
+def command(recipes):
+    return [os.environ["PROGRAM"], "--listen", f"127.0.0.1:{PORT}", "--recipes", str(recipes)]
+
+
+@contextlib.contextmanager
+def running_server():
+    server = subprocess.Popen(command(RECIPES), stdout=subprocess.PIPE)
+    try:
+        assert server.stdout.readline().startswith(b"listening on")
+        yield server
+    finally:
+        server.kill()
+        server.wait()
+
+
+@contextlib.asynccontextmanager
+async def connection():
+    reader, writer = await asyncio.open_connection("127.0.0.1", PORT)
+
+    async def ask(request):
+        writer.write(f"{request}\r\n".encode())
+        return (await asyncio.wait_for(reader.readline(), 60)).decode().strip()
+
+    try:
+        yield ask
+    finally:
+        writer.close()
+
+
+def batch_name(number):
+    return str(number).zfill(64)
+
+
+async def run_machine(number, recipe_name, recipe):
+    """Obeys the server until the batch is in temper. An odd-numbered machine then overheats."""
+    celsius, at, segments = 20.0, 0, []
+    async with connection() as ask:
+        assert await ask(f"BATCH {batch_name(number)} {recipe_name}") == "OK new"
+        while True:
+            at += 10
+            assert at < 3600, "the batch never came into temper"
+            _, action, segment, temper = (await ask(f"READ {at} {celsius:.2f}")).split()
+            if segment not in segments:
+                segments.append(segment)
+            if temper == "in-temper":
+                break
+            celsius += {"heat": 0.7, "cool": -0.7, "hold": 0}[action]
+
+        assert segments == ["melt", "cool", "rewarm"]
+        assert at >= sum(recipe[segment]["hold_seconds"] for segment in segments)
+        if number % 2:
+            at += 10
+            assert await ask(f"READ {at} {recipe['limit'] + 0.5}") == "OK heat melt lost-overshoot"
+
+    return number, recipe_name, at, celsius
+
+
+async def resume_machine(number, recipe_name, at, celsius):
+    async with connection() as ask:
+        assert await ask(f"BATCH {batch_name(number)} {recipe_name}") == f"OK resumed {at}"
+        expected = "OK heat melt lost-overshoot" if number % 2 else "OK hold rewarm in-temper"
+        assert await ask(f"READ {at + 10} {celsius:.2f}") == expected
+
+
+async def start_batches(numbers):
+    async with connection() as ask:
+        for number in numbers:
+            assert await ask(f"BATCH {batch_name(number)} dark") == "OK new"
+
+
+async def check_quota():
+    async with connection() as ask:
+        assert await ask("BATCH extra dark") == "ERR too-many-batches"
+    async with connection() as ask:
+        assert (await ask(f"BATCH {batch_name(0)} dark")).startswith("OK resumed")
+        assert await ask("END") == "OK"
+        assert await ask("BATCH extra dark") == "OK new"
+
+
+def check_bad_recipes():
+    text = RECIPES.read_text()
+    for bad_text, complaint in [
+        (text.replace('"limit": 33', '"limit": 330'), "the limit must be below melt's band"),
+        (text.replace('"limit": 33', '"limit": 33, "max_gap": 5'), "max_gap"),
+        (text.replace('"dark"', '"very dark"'), "no spaces"),
+    ]:
+        pathlib.Path("bad.json").write_text(bad_text)
+        run = subprocess.run(command("bad.json"), capture_output=True, text=True, timeout=30)
+        assert run.returncode == 2 and complaint in run.stderr, run
+
+
+async def main():
+    check_bad_recipes()
+    recipes = list(json.loads(RECIPES.read_text()).items())
+    with running_server():
+        machines = await asyncio.gather(
+            *(run_machine(i, *recipes[i % len(recipes)]) for i in range(MACHINES))
+        )
+        began = time.monotonic()
+        await asyncio.gather(
+            *(start_batches(range(MACHINES + i, MAX_BATCHES, MACHINES)) for i in range(MACHINES))
+        )
+        print(f"filled the store in {time.monotonic() - began:.1f} s")
+
+    # That server was killed, so this one has only what reached the disk.
+    with running_server() as server:
+        await asyncio.gather(*(resume_machine(*machine) for machine in machines))
+        await check_quota()
+        server.terminate()
+        assert server.wait(30) == 0
+
+
+asyncio.run(main())
