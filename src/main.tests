@@ -1,7 +1,7 @@
 // These tests run the real main on a simulated network, disk and clock.
 import tasks
 import server/scenarios {
-  close, kill, power_loss, send_sigterm, set_disk_fault, start, write_bytes,
+  close, kill, power_loss, send_sigterm, set_disk_fault, start, wait, write_bytes,
 }
 import ./samples { dark_json }
 
@@ -64,6 +64,19 @@ test "reconnecting never clears an overshoot, however the server ended meanwhile
     if ending != "none" { start([]) }
 
     expect send("after", "BATCH b dark") == "OK resumed 85.5"
+    expect send("after", "READ 90 31.5") == "OK heat melt lost-overshoot"
+  })
+}
+
+test "an overshoot counts even if the machine hangs up before the answer" {
+  with_server(() => {
+    temper("before")
+    set_disk_fault(:slow(1s))
+    expect write_bytes("before", "READ 82 32\nREAD 84 33\nREAD 86 34\n", 10ms).bytes().is_empty()
+    close("before")
+    wait(10s)
+
+    expect send("after", "BATCH b dark") == "OK resumed 86"
     expect send("after", "READ 90 31.5") == "OK heat melt lost-overshoot"
   })
 }
