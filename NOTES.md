@@ -17,3 +17,15 @@
 4. Reconnecting never clears an overshoot, and nor does a restart of the server.
 5. My machine is told to heat below the running segment's band, to cool above it, and to hold in it.
 6. Time that nobody measured never counts as holding time.
+
+## Other rules
+- A batch keeps the recipe that it began with, even if the file is later changed or the recipe removed.
+- A reading counts toward one segment only. The one that ends a segment, or loses the temper, doesn't
+  begin the next holding time.
+- A reading that's both an overshoot and after a gap is reported as an overshoot.
+- Several connections may name one batch, since a machine can reconnect before its old connection is
+  known to be dead. All their readings count, so each batch needs a name of its own.
+- After `ERR not-saved`, the batch's hottest unsaved reading is saved with its next one, unless the
+  server has restarted meanwhile.
+- A connection is closed after 10 minutes of silence, or if a line takes over 30 seconds to arrive or
+  is over 256 bytes. Its batch is kept.

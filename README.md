@@ -1,3 +1,95 @@
 # Temper Curve Segment Server
 
-A TCP server that guides chocolate tempering machines through melting, cooling and rewarming.
+A TCP server that guides chocolate tempering machines through melting, cooling and rewarming. A
+machine names a batch and a recipe, and streams temperatures. Each one is answered with heat, cool
+or hold, the running segment, and whether the batch is in temper. Batches are saved on disk, so
+neither a reconnection nor a restart clears an overshoot.
+
+## Running it
+
+    stet build
+    tmp/main --listen 127.0.0.1:9000 --recipes recipes.json --data data
+
+There's no sign-in, so listen only where your own machines can connect. To try it, from bash:
+
+    exec 3<>/dev/tcp/127.0.0.1/9000
+    printf 'BATCH monday-1 dark\nREAD 0 22.5\nREAD 10 46\nEND\n' >&3
+    head -n 4 <&3
+
+That prints:
+
+    OK new
+    OK heat melt not-yet
+    OK hold melt not-yet
+    OK
+
+## Recipes
+The file is read at startup. recipes.json has samples for dark, milk and white chocolate.
+
+    {
+      "dark": {
+        "melt": { "low": 45, "high": 50, "hold_seconds": 300 },
+        "cool": { "low": 27, "high": 28, "hold_seconds": 120 },
+        "rewarm": { "low": 31, "high": 32, "hold_seconds": 60 },
+        "limit": 33,
+        "max_gap_seconds": 30
+      }
+    }
+
+Temperatures are in °C. A band includes its ends, and a reading overshoots only if it's above
+`limit`. `max_gap_seconds` is 30 if you leave it out. The server won't start if a cooling band is
+warmer than the rewarming one, or unless `rewarm.high <= limit < melt.low`.
+
+## The protocol
+Each request is one line, and gets one line back.
+
+| Request | Reply |
+|-|-|
+| `BATCH name recipe` | `OK new`, or `OK resumed T` if the batch has readings, the latest at time T |
+| `READ time celsius` | `OK action segment temper`, and then ` late` if the time isn't after the latest |
+| `END` | `OK`. The batch is forgotten, and its name is free |
+
+A name is 1 to 64 printable ASCII characters, with no spaces. A time is in seconds, from 0 up, with
+at most three decimals. It's by the machine's clock, which mustn't restart during a batch, so Unix
+time is a good choice. A temperature has at most four decimals.
+
+- **action** is `heat`, `cool` or `hold`: the reading is below, above or in the segment's band.
+- **segment** is `melt`, `cool` or `rewarm`: the one that's running after this reading. A batch
+  that's in temper stays in `rewarm`.
+- **temper** is `in-temper`, `not-yet`, `lost-overshoot` or `lost-gap`. A loss sends the batch back
+  to `melt`, and is reported until all three segments have been run again.
+
+An error is `ERR` and a word, and **closes the connection**. The words are `unknown-command`,
+`bad-arguments`, `too-long`, `unknown-recipe`, `wrong-recipe` (the batch began with another),
+`no-batch`, `too-many-batches` (100,000 haven't been ended), `busy` and `not-saved` (the disk failed).
+
+### Missing and late readings
+- Readings more than `max_gap_seconds` apart leave a **gap**. While melting or cooling, a gap starts
+  the holding time again. From rewarming on it loses the temper, since it could hide an overshoot.
+- After reconnecting, send `BATCH` again, and then **every reading after T, in order**. Gaps go by
+  timestamps, so a machine that does this loses nothing to an outage. One that doesn't could leave
+  out an overshoot that the server never got to save.
+- A **late** reading can count against a batch, but never for it. It overshoots if it's over the
+  limit, and restarts the holding time if it's outside the band. If it's more than
+  `max_gap_seconds` before the latest, it's a gap.
+- If every reading is `late`, the machine's clock has jumped. Send `END`, and start the batch again.
+
+## What's proved
+- Whatever readings a batch gets, it's in temper only after they have stayed in each of the three
+  bands in turn, for the full holding time and without a gap, and none has been over the limit since
+  cooling ended. After a loss, only the readings that follow it count.
+- From rewarming on, a reading over the limit always sends the batch back to melting.
+- A segment ends as soon as a new reading completes its holding time, and a late one never ends it.
+  A batch stays in temper until an overshoot or a gap.
+- The action, segment and temper that are worked out for a reply match the batch's new state, and
+  the action steers toward that segment's band.
+- Naming a batch again changes nothing about it. Naming a batch, or a reading for it, changes no other.
+
+The rest is only tested: reading the recipes and requests, wording the replies, giving each reading
+to the connection's batch, `END`, and keeping an overshoot through dropped connections, crashes,
+power failures and a failing disk. Recipes are checked as they're read.
+
+## The code
+In src/, recipe.stet has the recipes, progress.stet the tempering rules, and history.stet the proof
+about whole series of readings. state.stet has the saved batches, and unsaved.stet the readings that
+haven't reached the disk. protocol.stet has the wording, and talk.stet handles a connection.
