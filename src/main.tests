@@ -144,6 +144,24 @@ test "END frees a name, and the next batch inherits nothing" {
   })
 }
 
+test "END ends only the batch that the connection named last" {
+  with_server(() => {
+    temper("machine")
+    expect send("machine", "BATCH a dark\nREAD 1 20") == "OK new\nOK heat melt not-yet"
+    expect send("machine", "BATCH c dark\nREAD 2 20") == "OK new\nOK heat melt not-yet"
+    expect send("machine", "BATCH bb dark\nREAD 3 20\nEND") == "OK new\nOK heat melt not-yet\nOK"
+
+    for (name, reply) in [
+      ("a", "resumed 1"),
+      ("b", "resumed 80"),
+      ("bb", "new"),
+      ("c", "resumed 2"),
+    ] {
+      expect send("machine", "BATCH {name} dark") == "OK {reply}"
+    }
+  })
+}
+
 test "a reading needs a batch, and doesn't go to the last one after a refused BATCH" {
   with_server(() => {
     expect send("stranger", "READ 0 20") == "ERR no-batch"

@@ -30,6 +30,10 @@ pub Progress is Bytes
 
 pub fn Progress.new() -> Progress { Progress {} }
 
+pub fn Progress.is_at_start(self) -> Bool {
+  @segment is :melt and @temper is :not_yet and @latest is none and @held_since is none
+}
+
 // A late reading can count against a batch, but never for it. Otherwise a machine could clear an
 // overshoot by sending its earlier readings again.
 pub fn Progress.is_late(self, reading: Reading) -> Bool {

@@ -30,13 +30,21 @@ pub fn State.open(edit self, name: Name, recipe_name: Name, recipes: Recipes) ->
   // Naming a batch again changes nothing about it, and a new one starts from the beginning.
   claim if (old @batches).has(name) { @batches.get(name) == (old @batches).get(name) }
   claim if not (old @batches).has(name) and @batches.get(name) is some(batch) {
-    batch.progress.segment is :melt
-      and batch.progress.held_since is none
+    batch.progress.is_at_start()
+      and batch.recipe_name == recipe_name
       and recipes.get(recipe_name) == batch.recipe
   }
 
   claim every other: Name {
     if other != name { @batches.get(other) == (old @batches).get(other) }
+  }
+
+  // A machine can always go back to its batch, and is told where to carry on from. A new batch
+  // needs only a known recipe and a free place.
+  claim succeeds == (@batches.get(name)?.recipe_name == recipe_name)
+  claim if succeeds { result == (old @batches).get(name)?.progress.latest }
+  claim if not (old @batches).has(name) {
+    succeeds == (recipes.has(recipe_name) and (old @batches).size() < 100_000)
   }
 
   if @batches.get(name) is some(batch) {
@@ -88,4 +96,11 @@ pub fn State.record(edit self, name: Name, reading: Reading) -> Answer {
 }
 
 // A later batch of the same name starts from the beginning, so this can't put one in temper.
-pub fn State.end(edit self, name: Name) { @batches.remove(name) }
+pub fn State.end(edit self, name: Name) {
+  claim not @batches.has(name)
+  claim every other: Name {
+    if other != name { @batches.get(other) == (old @batches).get(other) }
+  }
+
+  @batches.remove(name)
+}
