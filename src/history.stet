@@ -1,5 +1,5 @@
-// What "in temper" says about the readings that led to it. This module has only proofs. They speak
-// of the readings themselves, and not of what Progress remembers about them.
+// What a batch's temper says about the readings that led to it. This module has only proofs. They
+// speak of the readings themselves, and not of what Progress remembers about them.
 import ./progress { Progress, Reading, target_of }
 import ./recipe { Recipe, Segment }
 
@@ -61,6 +61,20 @@ pub proof fn temper_takes_all_three_segments(start: Progress, recipe: Recipe, re
   }
 
   marks_are_right(start, recipe, readings, readings.size)
+}
+
+// Whatever readings follow a loss, the batch is never taken for one that nothing has happened to.
+pub proof fn a_loss_stays_reported(
+  start: Progress,
+  recipe: Recipe,
+  readings: [Reading],
+  count: Int,
+) {
+  require start.temper is :lost_overshoot | :lost_gap, 0 <= count <= readings.size
+
+  claim replayed(start, recipe, readings, count).temper is not :not_yet
+
+  if count > 0 { a_loss_stays_reported(start, recipe, readings, count - 1) }
 }
 
 // Positions in the readings: where each segment last ended, where the current stay began, and which

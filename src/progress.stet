@@ -54,6 +54,7 @@ pub fn Progress.after(self, recipe: Recipe, reading: Reading) -> Progress {
 
   // An overshoot always sends the batch back to the start, whatever its timestamp.
   claim if is_overshoot { result.temper is :lost_overshoot }
+  claim if is_lost and not is_overshoot { result.temper is :lost_gap }
   claim if is_lost { result.segment is :melt and result.held_since is none }
 
   // Otherwise a segment ends exactly when a new reading completes the stay in its band.
@@ -68,6 +69,9 @@ pub fn Progress.after(self, recipe: Recipe, reading: Reading) -> Progress {
 
   claim (result.temper is :in_temper)
     == (not is_lost and (@temper is :in_temper or (@segment is :rewarm and is_held)))
+
+  // Nothing but a loss, or coming into temper, changes the word that's reported.
+  claim if not is_lost and result.temper is not :in_temper { result.temper == @temper }
 
   // A stay goes on for just as long as the readings are in the band and leave no gap.
   spec is_staying = is_in_band and (is_new or (@held_since is not none and not has_gap))

@@ -78,6 +78,18 @@ test "from rewarming on, a gap loses the temper" {
   expect outcome("{tempered} 200:34") == "melt lost-overshoot"
 }
 
+test "a loss is reported in every segment of the next run, until that's over or is lost too" {
+  (loss, word) = each(("200:34", "lost-overshoot"), ("200:31.5", "lost-gap"))
+  melted_again = "{tempered} {loss} 210:46 220:46 230:46 240:46"
+  cooled_again = "{melted_again} 250:27 260:27 270:27"
+  expect outcome("{tempered} {loss} 210:46 900:46") == "melt {word}"
+  expect outcome(melted_again) == "cool {word}"
+  expect outcome(cooled_again) == "rewarm {word}"
+  expect outcome("{cooled_again} 280:31 290:31") == "rewarm in-temper"
+  expect outcome("{cooled_again} 280:34") == "melt lost-overshoot"
+  expect outcome("{cooled_again} 900:31") == "melt lost-gap"
+}
+
 test "a clock that jumps back leaves a gap" {
   expect outcome("{tempered} 65:31.5") == "rewarm in-temper"
   expect outcome("{tempered} 64.999:31.5") == "melt lost-gap"

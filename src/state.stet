@@ -79,6 +79,10 @@ pub fn State.record(edit self, name: Name, reading: Reading) -> Answer {
       and (result.action is :cool) == (reading.celsius > target.high)
   }
 
+  claim if succeeds and (old @batches).get(name) is some(before) {
+    result.is_late == (before.progress.latest is some(at) and reading.at <= at)
+  }
+
   // A machine that's rewarming is never told to add heat at the limit.
   claim if succeeds and result.segment is :rewarm and @batches.get(name) is some(saved) {
     if result.action is :heat { reading.celsius < saved.recipe.limit }
