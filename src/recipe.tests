@@ -18,3 +18,10 @@ test "the limit may be the top of the working band, and the two lower bands may 
   expect complaint(`"limit": 33`, `"limit": 32`) == "none"
   expect complaint(`"high": 28`, `"high": 31.5`) == "none"
 }
+
+test "readings may be 30 seconds apart, unless the recipe says otherwise" {
+  expect json.decode<Recipe>(dark_json).max_gap_seconds == 15
+
+  without_gap = dark_json.replace(",\n  \"max_gap_seconds\": 15", "")
+  expect json.decode<Recipe>(without_gap).max_gap_seconds == 30
+}

@@ -78,6 +78,16 @@ async def resume_machine(number, recipe_name, at, celsius):
         assert await ask(f"READ {at + 10} {celsius:.2f}") == expected
 
 
+async def check_default_gap(recipe_name, recipe):
+    """The sample recipes all leave max_gap_seconds out."""
+    number, _, at, celsius = await run_machine(0, recipe_name, recipe)
+    async with connection() as ask:
+        assert await ask(f"BATCH {batch_name(number)} {recipe_name}") == f"OK resumed {at}"
+        assert await ask(f"READ {at + 30} {celsius:.2f}") == "OK hold rewarm in-temper"
+        assert await ask(f"READ {at + 60}.001 {celsius:.2f}") == "OK heat melt lost-gap"
+        assert await ask("END") == "OK"
+
+
 async def start_batches(numbers):
     async with connection() as ask:
         for number in numbers:
@@ -109,6 +119,8 @@ async def main():
     check_bad_recipes()
     recipes = list(json.loads(RECIPES.read_text()).items())
     with running_server():
+        for recipe in recipes:
+            await check_default_gap(*recipe)
         machines = await asyncio.gather(
             *(run_machine(i, *recipes[i % len(recipes)]) for i in range(MACHINES))
         )
