@@ -26,6 +26,6 @@
 - Several connections may name one batch, since a machine can reconnect before its old connection is
   known to be dead. All their readings count, so each batch needs a name of its own.
 - After `ERR not-saved`, the batch's hottest unsaved reading is saved with its next one, unless the
-  server has restarted meanwhile.
+  server has restarted meanwhile. After `OK new` there's none, so a batch never inherits one.
 - A connection is closed after 10 minutes of silence, or if a line takes over 30 seconds to arrive or
   is over 256 bytes. Its batch is kept.

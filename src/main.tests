@@ -144,6 +144,80 @@ test "END frees a name, and the next batch inherits nothing" {
   })
 }
 
+// Starts batch b anew. A reading from the last batch of that name would make this one's late.
+fn expect_fresh_batch(connection: Str) {
+  expect send(connection, "BATCH b dark\nREAD 0 22") == "OK new\nOK heat melt not-yet"
+}
+
+// Leaves batch b with an overshoot that the server has seen, but couldn't save.
+fn leave_unsaved_overshoot() {
+  temper("overheated")
+  set_disk_fault(:full)
+  expect send("overheated", "READ 85 34") == "ERR not-saved"
+  set_disk_fault(:ok)
+}
+
+test "END forgets a reading that couldn't be saved" {
+  with_server(() => {
+    leave_unsaved_overshoot()
+    expect send("machine", "BATCH b dark\nEND") == "OK resumed 80\nOK"
+    expect_fresh_batch("machine")
+  })
+}
+
+test "an END that couldn't be saved leaves an unsaved overshoot with its batch" {
+  with_server(() => {
+    leave_unsaved_overshoot()
+    set_disk_fault(:full)
+    expect send("ender", "BATCH b dark\nEND") == "OK resumed 80\nERR not-saved"
+    set_disk_fault(:ok)
+    expect send("machine", "BATCH b dark\nREAD 90 31.5")
+      == "OK resumed 80\nOK heat melt lost-overshoot"
+  })
+}
+
+test "whatever fails during END, a batch that starts anew inherits no reading" {
+  with_server(() => {
+    leave_unsaved_overshoot()
+    expect send("ender", "BATCH b dark") == "OK resumed 80"
+    ended = simulate(() => send("ender", "END"))
+
+    reply = send("machine", "BATCH b dark")
+    if reply == "OK new" {
+      expect send("machine", "READ 0 22") == "OK heat melt not-yet"
+    } else {
+      expect reply == "OK resumed 80" and ended != "OK"
+    }
+  })
+}
+
+test "a batch that starts while END is being saved inherits no reading" {
+  with_server(() => {
+    leave_unsaved_overshoot()
+    expect send("ender", "BATCH b dark") == "OK resumed 80"
+    (ended, started) = simulate(only: [], () => {
+      tasks.all(() => send("ender", "END"), () => send("machine", "BATCH b dark\nREAD 0 22"))
+    })
+
+    expect ended == "OK"
+    if started.starts_with("OK new") { expect started == "OK new\nOK heat melt not-yet" }
+  })
+}
+
+test "a reading for a batch that has ended isn't kept for the next one, even if the disk is down" {
+  with_server(() => {
+    temper("stale")
+    expect send("ender", "BATCH b dark\nEND") == "OK resumed 80\nOK"
+    set_disk_fault(:error)
+    expect send("other", "BATCH other dark") == "ERR not-saved"
+    expect send("stale", "READ 85 34") == "ERR not-saved"
+
+    set_disk_fault(:ok)
+    wait(30s)  // The store recovers in this time.
+    expect_fresh_batch("machine")
+  })
+}
+
 test "END ends only the batch that the connection named last" {
   with_server(() => {
     temper("machine")

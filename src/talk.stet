@@ -3,10 +3,11 @@ import error
 import net
 import server/listener
 import server/rules
+import server/saved_state
 import ./name { Name }
 import ./progress { Reading }
 import ./protocol
-import ./recipe { Recipes }
+import ./recipe { Recipes, Seconds }
 import ./refusal { Refusal }
 import ./state { Answer, database }
 import ./unsaved { Unsaved }
@@ -47,8 +48,7 @@ pub fn handle_connection(edit connection: listener.Connection, recipes: Recipes)
 fn Session.respond(edit self, line: [u8], recipes: Recipes) -> Text {
   match protocol.parse(line) {
     :batch(name, recipe_name) => {
-      latest =
-        database.change(rules.no_caller(), (state, _) => state.open(name, recipe_name, recipes))
+      latest = open(name, recipe_name, recipes)
       @batch_name = name
       protocol.batch_reply(latest)
     }
@@ -61,6 +61,20 @@ fn Session.respond(edit self, line: [u8], recipes: Recipes) -> Text {
       "OK"
     }
   }
+}
+
+fn open(name: Name, recipe_name: Name, recipes: Recipes) -> Seconds? {
+  // Going back to a batch that has readings never drops an unsaved one, and a new batch has none.
+  claim (Unsaved.forget called) == (succeeds and result is none)
+  claim before Unsaved.forget(forgotten) { forgotten == name }
+
+  latest = database.change(rules.no_caller(), (state, _) => state.open(name, recipe_name, recipes))
+
+  // An earlier batch of this name may have left a reading, since its END can fail after it's saved,
+  // or still be under way. A batch with no readings isn't rewarming, so this can't drop an
+  // overshoot.
+  if latest is none { Unsaved.forget(name) }
+  latest
 }
 
 fn record(name: Name, reading: Reading) -> Answer {
@@ -78,6 +92,12 @@ fn record(name: Name, reading: Reading) -> Answer {
 }
 
 fn end(name: Name) {
+  // The unsaved reading goes with its batch, and stays if the batch may have stayed.
+  claim if succeeds { Unsaved.forget(name) called }
+  claim before Unsaved.forget(forgotten) {
+    forgotten == name and saved_state.Database.change returned _
+  }
+
   database.change(rules.no_caller(), (state, _) => state.end(name))
   Unsaved.forget(name)
 }
