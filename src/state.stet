@@ -58,7 +58,7 @@ pub fn State.open(edit self, name: Name, recipe_name: Name, recipes: Recipes) ->
   none
 }
 
-pub fn State.record(edit self, name: Name, reading: Reading) -> Answer {
+fn State.record(edit self, name: Name, reading: Reading) -> Answer {
   // A reading moves its own batch by one step, and no other batch.
   claim succeeds == (old @batches).has(name)
   claim if (old @batches).get(name) is some(before) {
@@ -97,6 +97,41 @@ pub fn State.record(edit self, name: Name, reading: Reading) -> Answer {
     temper: next.temper,
     is_late: batch.progress.is_late(reading),
   }
+}
+
+// Records a reading, after the batch's hottest unsaved one, which may be the same.
+pub fn State.record_with_unsaved(
+  edit self,
+  name: Name,
+  reading: Reading,
+  hottest: Reading,
+) -> Answer {
+  claim succeeds == (old @batches).has(name)
+  claim if (old @batches).get(name) is some(before) {
+    caught_up = if hottest == reading {
+      before.progress
+    } else {
+      before.progress.after(before.recipe, hottest)
+    }
+
+    @batches.get(name) == Batch { ..before, progress: caught_up.after(before.recipe, reading) }
+  }
+
+  claim every other: Name {
+    if other != name { @batches.get(other) == (old @batches).get(other) }
+  }
+
+  claim if succeeds { last State.record(_, name, reading) returned result }
+
+  // An overshoot counts even if it wasn't saved at the time, whatever reading comes next.
+  claim if succeeds and (old @batches).get(name) is some(before) {
+    if before.progress.segment is :rewarm and hottest.celsius > before.recipe.limit {
+      result.temper is :lost_overshoot
+    }
+  }
+
+  if hottest != reading { _ = @record(name, hottest) }
+  @record(name, reading)
 }
 
 // A later batch of the same name starts from the beginning, so this can't put one in temper.

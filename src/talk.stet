@@ -9,7 +9,7 @@ import ./progress { Reading }
 import ./protocol
 import ./recipe { Recipes, Seconds }
 import ./refusal { Refusal }
-import ./state { Answer, database }
+import ./state { Answer, State, database }
 import ./unsaved { Unsaved }
 
 const max_line_size = 256
@@ -78,11 +78,33 @@ fn open(name: Name, recipe_name: Name, recipes: Recipes) -> Seconds? {
 }
 
 fn record(name: Name, reading: Reading) -> Answer {
+  // A reading is noted before its save is tried, and what's noted is saved with it.
+  claim before State.record_with_unsaved(_, batch, arrived, waiting) {
+    batch == name and arrived == reading and Unsaved.note(name, reading) returned waiting
+  }
+
+  claim before saved_state.Database.change { Unsaved.note(name, reading) called }
+
+  // It's let go only once it's on disk, or its batch is gone.
+  claim before Unsaved.mark_saved(batch, saved) {
+    batch == name
+      and Unsaved.note(name, reading) returned saved
+      and saved_state.Database.change returned _
+  }
+
+  claim before Unsaved.forget(batch) { batch == name }
+  claim (Unsaved.forget called) == (fails Refusal)
+  claim if succeeds { Unsaved.mark_saved called }
+
+  // The answer is the saved change's own.
+  claim if succeeds { saved_state.Database<State>.change<Answer> returned result }
+  claim if succeeds { State.record_with_unsaved returned result }
+
   hottest = Unsaved.note(name, reading)
-  answer = database.change(rules.no_caller(), (state, _) => {
-    if hottest != reading { _ = state.record(name, hottest) }
-    state.record(name, reading)
-  }) catch Refusal(refusal) {
+  answer = database.change(
+    rules.no_caller(),
+    (state, _) => state.record_with_unsaved(name, reading, hottest),
+  ) catch Refusal(refusal) {
     Unsaved.forget(name)  // Another connection has ended the batch.
     fail refusal
   }
