@@ -1,3 +1,4 @@
+import server/saved_state { fake_tx, run_rules }
 import ./samples { dark }
 
 test "a batch keeps the recipe that it started with, whatever happens to the file" {
@@ -8,4 +9,56 @@ test "a batch keeps the recipe that it started with, whatever happens to the fil
   expect state.open("b", "dark", Map.of_pairs([("dark", hotter)])) is none
   expect state.open("b", "dark", Map()) is none
   expect state.record("b", Reading { at: 0, celsius: 46 }).action == :hold
+}
+
+// A batch that has had these temperatures, 10 seconds apart.
+fn batch_after(temperatures: [recipe.Celsius]) -> Batch {
+  var progress = Progress.new()
+  for index, celsius in temperatures {
+    at = recipe.parse_seconds("{index * 10}") else panic("a time is never negative")
+    progress = progress.after(dark(), Reading { at, celsius })
+  }
+
+  Batch { recipe_name: "dark", recipe: dark(), progress }
+}
+
+const into_temper: List<recipe.Celsius> = [46, 46, 46, 46, 27, 27, 27, 31, 31]
+
+// Returns the rule that refuses to replace `was` with `now`, if one does.
+fn broken_rule(was: Batch?, now: Batch) -> Text? {
+  var before = State {}
+  if was is some(batch) { before.batches.put("b", batch) }
+  var after = copy before
+  after.batches.put("b", now)
+
+  var tx = fake_tx("", Moment.epoch())
+  run_rules(before, after, edit tx)
+  failure = try tx.broken_rule
+  "{failure.text()}"
+}
+
+test "the store refuses a new batch that has a head start" {
+  expect broken_rule(none, batch_after([])) is none
+  expect broken_rule(none, batch_after(into_temper)) == "a new batch starts from the beginning"
+  expect broken_rule(none, batch_after([46])) == "a new batch starts from the beginning"
+}
+
+test "the store refuses to change a batch's recipe" {
+  batch = batch_after(into_temper)
+  lenient = Batch { ..batch, recipe: Recipe { ..dark(), limit: 40 } }
+  expect broken_rule(batch, lenient) == "a batch keeps its recipe"
+  expect broken_rule(batch, Batch { ..batch, recipe_name: "milk" }) == "a batch keeps its recipe"
+}
+
+test "the store refuses to put a batch that overshot back in temper, or to forget that it did" {
+  overshot = batch_after(into_temper + [34])
+  expect broken_rule(batch_after(into_temper), overshot) is none
+  expect broken_rule(overshot, batch_after(into_temper)) == "a loss isn't cleared"
+  expect broken_rule(overshot, batch_after([])) == "a loss isn't cleared"
+
+  // The second run's last reading may do it, but the same state without a new reading may not.
+  nearly = into_temper + [34] + into_temper.first_items(8)
+  expect broken_rule(batch_after(nearly), batch_after(nearly + [31])) is none
+  expect broken_rule(batch_after(nearly), batch_after(into_temper + List.filled(9, 31)))
+    == "a loss isn't cleared"
 }
