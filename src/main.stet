@@ -8,6 +8,8 @@ import system
 import tasks
 import server/listener
 import server/saved_state
+import server/store
+import ./progress
 import ./recipe { Recipes }
 import ./state { database }
 import ./talk
@@ -18,6 +20,24 @@ data Options is cli.Cli {
   recipes: cli.File,    // the JSON file of recipes
   data: cli.File?,      // the folder that holds the batches (data by default)
 }
+
+// The store's rules can't see requests, so they'd let a dropped connection end its batch, or a new
+// request make up readings. These leave one way to do each, and its claims tie it to its request.
+claim never uses progress.Progress.after except [talk.record]
+claim never uses talk.record except [talk.Session.respond]
+claim never uses state.State.end except [talk.end]
+claim never uses talk.end except [talk.Session.respond]
+claim never uses Unsaved except [talk.open, talk.record, talk.end]
+
+// Nothing else removes a batch. The store's own code is let off, since it has tables of its own.
+claim never uses store.Table.remove except [
+  state.State.end,
+  saved_state.Store,
+  saved_state.run_maintenance,
+]
+
+claim never uses store.Table.remove_range except [saved_state.Store, saved_state.run_maintenance]
+claim never uses store.Table.clear except [saved_state.Store, saved_state.run_maintenance]
 
 fn run_listener(address: net.Address, recipes: Recipes) {
   has_listened = listener.serve(

@@ -46,6 +46,33 @@ pub fn handle_connection(edit connection: listener.Connection, recipes: Recipes)
 }
 
 fn Session.respond(edit self, line: [u8], recipes: Recipes) -> Text {
+  // Each request does its own job and no other, to the batch that this connection named last.
+  claim before open(name, recipe_name, _) {
+    protocol.parse(line) returned :batch(name, recipe_name)
+  }
+
+  claim before record(name, reading) {
+    old @batch_name == name and protocol.parse(line) returned :read(reading)
+  }
+
+  claim before end(name) {
+    old @batch_name == name and protocol.parse(line) returned :end
+  }
+
+  claim if succeeds {
+    any protocol.parse(_) returned request {
+      match request {
+        :batch(name, _) => @batch_name == name
+          and last open returned latest
+          and result == protocol.batch_reply(latest)
+        :read(_) => @batch_name == old @batch_name
+          and last record returned answer
+          and result == protocol.reading_reply(answer)
+        :end => @batch_name is none and end returned _
+      }
+    }
+  }
+
   match protocol.parse(line) {
     :batch(name, recipe_name) => {
       latest = open(name, recipe_name, recipes)
@@ -64,6 +91,8 @@ fn Session.respond(edit self, line: [u8], recipes: Recipes) -> Text {
 }
 
 fn open(name: Name, recipe_name: Name, recipes: Recipes) -> Seconds? {
+  claim if succeeds { State.open(_, name, recipe_name, _) returned result }
+
   // Going back to a batch that has readings never drops an unsaved one, and a new batch has none.
   claim (Unsaved.forget called) == (succeeds and result is none)
   claim before Unsaved.forget(forgotten) { forgotten == name }
@@ -114,6 +143,9 @@ fn record(name: Name, reading: Reading) -> Answer {
 }
 
 fn end(name: Name) {
+  claim before State.end(_, ended) { ended == name }
+  claim if succeeds { State.end(_, name) called }
+
   // The unsaved reading goes with its batch, and stays if the batch may have stayed.
   claim if succeeds { Unsaved.forget(name) called }
   claim before Unsaved.forget(forgotten) {
