@@ -282,3 +282,35 @@ test "a line that isn't a command, or is too long, closes the connection" {
     expect send("machine", "BATCH b milk") == "OK new"
   })
 }
+
+test "a line may have 256 bytes, and no more" {
+  with_server(() => {
+    expect send("machine", "BATCH b dark".pad_end(256)) == "OK new"
+    expect send("machine", "READ 0 22".pad_end(257)) == "ERR too-long"
+  })
+}
+
+fn is_closed_within(connection: Str, time: Duration) -> Bool {
+  reply = write_bytes(connection, "", time)
+  expect reply.bytes().is_empty()
+  reply.is_closed()
+}
+
+test "a connection is closed after 10 minutes of silence, and its batch is kept" {
+  with_server(() => {
+    temper("quiet")
+    expect not is_closed_within("quiet", 9m + 59s)
+    expect is_closed_within("quiet", 2s)
+    expect send("after", "BATCH b dark\nREAD 90 31.5") == "OK resumed 80\nOK hold rewarm in-temper"
+  })
+}
+
+test "a line has 30 seconds to arrive, however it trickles in, and half of one doesn't count" {
+  with_server(() => {
+    temper("slow")
+    expect not write_bytes("slow", "READ 85", 20s).is_closed()
+    expect not write_bytes("slow", " 3", 9s).is_closed()
+    expect is_closed_within("slow", 2s)
+    expect send("after", "BATCH b dark") == "OK resumed 80"
+  })
+}

@@ -5,6 +5,7 @@ import contextlib
 import json
 import os
 import pathlib
+import resource
 import subprocess
 import time
 
@@ -12,6 +13,7 @@ PORT = int(os.environ["PORT"])
 RECIPES = pathlib.Path(__file__).resolve().parent.parent / "recipes.json"
 MACHINES = 200
 MAX_BATCHES = 100_000
+FEW_FILES = 128
 
 
 def command(recipes):
@@ -19,8 +21,8 @@ def command(recipes):
 
 
 @contextlib.contextmanager
-def running_server():
-    server = subprocess.Popen(command(RECIPES), stdout=subprocess.PIPE)
+def running_server(set_limits=None):
+    server = subprocess.Popen(command(RECIPES), stdout=subprocess.PIPE, preexec_fn=set_limits)
     try:
         assert server.stdout.readline().startswith(b"listening on")
         yield server
@@ -103,6 +105,27 @@ async def check_quota():
         assert await ask("BATCH extra dark") == "OK new"
 
 
+def allow_few_files():
+    resource.setrlimit(resource.RLIMIT_NOFILE, (FEW_FILES, FEW_FILES))
+
+
+async def check_busy():
+    """The server has too few files for this many machines. Those that it took are still served."""
+    async with contextlib.AsyncExitStack() as connections:
+        served = []
+        for _ in range(FEW_FILES):
+            ask = await connections.enter_async_context(connection())
+            reply = await ask("BATCH crowded dark")
+            if reply != "OK new":
+                break
+            served.append(ask)
+
+        assert served and reply == "ERR busy", (len(served), reply)
+        for at, ask in enumerate(served):
+            assert await ask(f"READ {at} 20") == "OK heat melt not-yet"
+        assert await served[0]("END") == "OK"
+
+
 def check_bad_recipes():
     text = RECIPES.read_text()
     for bad_text, complaint in [
@@ -117,6 +140,9 @@ def check_bad_recipes():
 
 async def main():
     check_bad_recipes()
+    with running_server(allow_few_files):
+        await check_busy()
+
     recipes = list(json.loads(RECIPES.read_text()).items())
     with running_server():
         for recipe in recipes:
