@@ -3,6 +3,7 @@ import tasks
 import server/scenarios {
   close, kill, power_loss, send_sigterm, set_disk_fault, start, wait, write_bytes,
 }
+import ./model
 import ./samples { dark_json }
 
 with scenarios
@@ -312,5 +313,116 @@ test "a line has 30 seconds to arrive, however it trickles in, and half of one d
     expect not write_bytes("slow", " 3", 9s).is_closed()
     expect is_closed_within("slow", 2s)
     expect send("after", "BATCH b dark") == "OK resumed 80"
+  })
+}
+
+type Machine = first | second
+type BatchName = a | b
+type RecipeName = dark | milk
+
+table Pause | seconds: Int {
+  usual     | 10
+  longest   | 15
+  too_long  | 16
+  same_time | 0
+  back      | -15
+  far_back  | -16
+}
+
+table Heat   | celsius: Int {
+  cold       | 20
+  cooled     | 28
+  working    | 32
+  at_limit   | 33
+  over_limit | 34
+  melted     | 50
+  burning    | 51
+}
+
+type Step =
+  | batch(Machine, BatchName, RecipeName)
+  | read(Machine, Pause, Heat)
+  | read_unsaved(Machine, Heat)
+  | hold_band(Machine)
+  | end(Machine)
+  | reconnect(Machine)
+  | cut_power
+
+type Steps = List<Step> where it.size <= 24
+
+// Sends a request to the real server, which has to give the reply that the model gave.
+fn compare(edit plain: model.Server, machine: Machine, request: Str, expected: Str) {
+  reply = write_bytes(machine.name, "{request}\n", 10s)
+  expect reply.bytes().utf8_lossy() == "{expected}\n"
+  expect reply.is_closed() == expected.starts_with("ERR")
+  if reply.is_closed() { plain.hang_up(machine.name) }
+}
+
+fn compare_batch(edit plain: model.Server, machine: Machine, name: Str, recipe: Str) {
+  expected = plain.batch(machine.name, name, recipe)
+  compare(edit plain, machine, "BATCH {name} {recipe}", expected)
+}
+
+fn compare_reading(
+  edit plain: model.Server,
+  machine: Machine,
+  pause: Pause,
+  celsius: Int,
+  is_disk_full: Bool = false,
+) {
+  at = max((plain.batch_of(machine.name)?.latest() else 0) + pause.seconds, 0)
+  expected = plain.read(machine.name, model.Reading { at, celsius }, is_disk_full)
+  compare(edit plain, machine, "READ {at} {celsius}", expected)
+}
+
+fn hold_band(edit plain: model.Server, machine: Machine) {
+  for _ in 0..3 {
+    batch = plain.batch_of(machine.name) else return
+    compare_reading(edit plain, machine, :longest, batch.band_low())
+  }
+}
+
+// A machine goes back to batch b whenever it has none, so that most readings reach a batch.
+fn take_step(edit plain: model.Server, step: Step) {
+  for machine in Machine.all {
+    if not plain.named.has(machine.name) { compare_batch(edit plain, machine, "b", "dark") }
+  }
+
+  match step {
+    :batch(machine, name, recipe) => compare_batch(edit plain, machine, name.name, recipe.name)
+    :read(machine, pause, heat) => compare_reading(edit plain, machine, pause, heat.celsius)
+    :read_unsaved(machine, heat) => {
+      set_disk_fault(:full, optional: true)
+      compare_reading(edit plain, machine, :usual, heat.celsius, is_disk_full: true)
+      set_disk_fault(:ok)
+    }
+    :hold_band(machine) => hold_band(edit plain, machine)
+    :end(machine) => {
+      expected = plain.end(machine.name)
+      compare(edit plain, machine, "END", expected)
+    }
+    :reconnect(machine) => {
+      close(machine.name)
+      plain.hang_up(machine.name)
+    }
+    :cut_power => {
+      power_loss()
+      start([])
+      for machine in Machine.all { close(machine.name) }
+      plain.restart()
+    }
+  }
+}
+
+type SegmentCount = Int where 0 <= it <= 3
+
+test "the server agrees with a plain model" (segments_run: SegmentCount, steps: Steps) {
+  with_server(() => {
+    var plain = model.Server {}
+    for _ in 0..segments_run { take_step(edit plain, :hold_band(:first)) }
+    for step in steps { take_step(edit plain, step) }
+
+    // This shows whatever the last steps did to the batches.
+    for machine in Machine.all { take_step(edit plain, :read(machine, :usual, :working)) }
   })
 }

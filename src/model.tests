@@ -1,0 +1,95 @@
+// A plain version of the server, from README.md and NOTES.md, for main.tests to compare it with. It
+// shares no code with the server, and knows only the sample recipe, in whole seconds and degrees.
+
+// Each segment's name, the ends of its band and its holding time.
+const segments: List<(Text, Int, Int, Int)> = [
+  ("melt", 45, 50, 30),
+  ("cool", 27, 28, 20),
+  ("rewarm", 31, 32, 10),
+]
+
+const limit = 33
+const max_gap = 15
+
+pub data Reading { at: Int, celsius: Int }
+
+pub data Batch {
+  recipe: Text,
+  segment: Int = 0,
+  temper: Text = "not-yet",
+  times: List<Int> = [],  // of all its readings
+  stay: List<Int> = [],   // the times that count toward the running segment's hold
+  unsaved: List<Reading> = [],
+}
+
+pub fn Batch.latest(self) -> Int? { @times.max() }
+
+pub fn Batch.band_low(self) -> Int { segments[@segment].1 }
+
+fn Batch.read(edit self, reading: Reading) -> Text {
+  is_late = @times.any(at => at >= reading.at)
+  is_gap = @latest() is some(at) and (reading.at - at).abs() > max_gap
+  @times.push(reading.at)
+
+  (name, low, high, hold) = segments[@segment]
+  if name == "rewarm" and (reading.celsius > limit or is_gap) {
+    @temper = if reading.celsius > limit { "lost-overshoot" } else { "lost-gap" }
+    @segment = 0
+    @stay.clear()
+  } else {
+    is_in_band = low <= reading.celsius <= high
+    if is_gap or not is_in_band { @stay.clear() }
+    if is_in_band and not is_late { @stay.push(reading.at) }
+    if not @stay.is_empty() and @stay[@stay.size - 1] - @stay[0] >= hold {
+      if name == "rewarm" { @temper = "in-temper" } else { @segment += 1 }
+      @stay.clear()
+    }
+  }
+
+  "OK {steering(@segment, reading.celsius)} {@temper}{if is_late { " late" } else { "" }}"
+}
+
+fn steering(segment: Int, celsius: Int) -> Text {
+  (name, low, high, _) = segments[segment]
+  action = if celsius < low { "heat" } else if celsius > high { "cool" } else { "hold" }
+  "{action} {name}"
+}
+
+// `named` has the batch that each connection named last.
+pub data Server { batches: Map<Text, Batch> = Map(), named: Map<Text, Text> = Map() }
+
+pub fn Server.batch_of(self, connection: Str) -> Batch? { @batches.get(try @named.get(connection)) }
+
+pub fn Server.batch(edit self, connection: Str, name: Str, recipe: Str) -> Text {
+  edit batch = @batches.get_or_insert(name, Batch { recipe })
+  if batch.recipe != recipe { return "ERR wrong-recipe" }
+  @named[connection] = name
+  if batch.latest() is some(at) { return "OK resumed {at}" }
+  batch.unsaved.clear()
+  "OK new"
+}
+
+pub fn Server.read(edit self, connection: Str, reading: Reading, is_disk_full: Bool) -> Text {
+  name = @named.get(connection) else return "ERR no-batch"
+  edit batch = @batches.get(name) else return "ERR no-batch"
+  batch.unsaved.push(reading)
+  if is_disk_full { return "ERR not-saved" }
+
+  hottest = batch.unsaved.sorted_by(unsaved => unsaved.celsius).last() else reading
+  batch.unsaved.clear()
+  if hottest != reading { _ = batch.read(hottest) }
+  batch.read(reading)
+}
+
+pub fn Server.end(edit self, connection: Str) -> Text {
+  name = @named.swap_remove(connection) else return "ERR no-batch"
+  _ = @batches.swap_remove(name)
+  "OK"
+}
+
+pub fn Server.hang_up(edit self, connection: Str) { _ = @named.swap_remove(connection) }
+
+pub fn Server.restart(edit self) {
+  @named.clear()
+  for _, edit batch in @batches { batch.unsaved.clear() }
+}
