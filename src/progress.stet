@@ -28,10 +28,11 @@ pub type Progress {
 
 pub Progress is Bytes
 
-pub fn Progress.new() -> Progress { Progress {} }
+pub fn Progress.new() -> Progress {
+  claim result.segment is :melt and result.temper is :not_yet
+  claim result.latest is none and result.held_since is none
 
-pub fn Progress.is_at_start(self) -> Bool {
-  @segment is :melt and @temper is :not_yet and @latest is none and @held_since is none
+  Progress {}
 }
 
 // A late reading can count against a batch, but never for it. Otherwise a machine could clear an

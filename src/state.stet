@@ -24,7 +24,9 @@ pub State is saved_state.Stored {
   fn rules(before: State, after: State, edit tx: saved_state.Tx) {
     starts_afresh = after.batches.all_changes(
       before.batches,
-      (_, was, now) => was is not none or now is not some(batch) or batch.progress.is_at_start(),
+      (_, was, now) => was is not none
+        or now is not some(batch)
+        or batch.progress == Progress.new(),
     )
     kept_starts_afresh = tx.keeps_rule("a new batch starts from the beginning", starts_afresh)
     proved require kept_starts_afresh
@@ -83,7 +85,7 @@ pub fn State.open(edit self, name: Name, recipe_name: Name, recipes: Recipes) ->
   // Naming a batch again changes nothing about it, and a new one starts from the beginning.
   claim if (old @batches).has(name) { @batches.get(name) == (old @batches).get(name) }
   claim if not (old @batches).has(name) and @batches.get(name) is some(batch) {
-    batch.progress.is_at_start()
+    batch.progress == Progress.new()
       and batch.recipe_name == recipe_name
       and recipes.get(recipe_name) == batch.recipe
   }
