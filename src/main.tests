@@ -272,9 +272,13 @@ test "when two machines start one batch with different recipes, one is refused" 
   })
 }
 
-test "a line that isn't a command, or is too long, closes the connection" {
+test "a line that isn't a valid request, or is too long, closes the connection" {
   with_server(() => {
-    for (line, refusal) in [("HELLO", "unknown-command"), ("x".repeat(300), "too-long")] {
+    for (line, refusal) in [
+      ("HELLO", "unknown-command"),
+      ("READ 0", "bad-arguments"),
+      ("x".repeat(300), "too-long"),
+    ] {
       reply = write_bytes(refusal, "{line}\nBATCH b dark\n", 1s)
       expect reply.bytes() == "ERR {refusal}\n"
       expect reply.is_closed()

@@ -5,6 +5,11 @@ test "BATCH takes two names" {
   expect parse(each("BATCH", "BATCH b", "BATCH b dark x", "BATCH é dark")) fails :bad_arguments
 }
 
+test "a name may have any printable ASCII character, and no other" {
+  expect parse("BATCH !~ dark") == :batch("!~", "dark")
+  expect parse("BATCH b{Char(each(u8(0), 0x1f, 0x7f))}b dark") fails :bad_arguments
+}
+
 test "READ takes a time and a temperature" {
   expect parse("READ 1800000000.25 31.0625")
     == :read(Reading { at: 1800000000.25, celsius: 31.0625 })

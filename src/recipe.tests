@@ -8,6 +8,7 @@ fn complaint(part: Str, replacement: Str) -> Text {
 test "a recipe that can't temper is refused, with the reason" {
   expect complaint(`"low": 45`, `"low": 51`).contains("low can't be above high")
   expect complaint(`"high": 28`, `"high": 32.5`).contains("cool can't be warmer than rewarm")
+  expect complaint(`27, "high": 28`, `31.5, "high": 32`).contains("cool can't be warmer")
   expect complaint(`"limit": 33`, `"limit": 31.9`).contains("below the top of rewarm's band")
   expect complaint(`"limit": 33`, `"limit": 45`).contains("must be below melt's band")
   expect complaint(`"hold_seconds": 20`, `"hold_seconds": -1`).contains("cool.hold_seconds")

@@ -11,13 +11,15 @@ import time
 
 PORT = int(os.environ["PORT"])
 RECIPES = pathlib.Path(__file__).resolve().parent.parent / "recipes.json"
+DATA = pathlib.Path("batches")
 MACHINES = 200
 MAX_BATCHES = 100_000
 FEW_FILES = 128
 
 
-def command(recipes):
-    return [os.environ["PROGRAM"], "--listen", f"127.0.0.1:{PORT}", "--recipes", str(recipes)]
+def command(recipes, data=DATA):
+    flags = ["--listen", f"127.0.0.1:{PORT}", "--recipes", str(recipes), "--data", str(data)]
+    return [os.environ["PROGRAM"], *flags]
 
 
 @contextlib.contextmanager
@@ -138,7 +140,18 @@ def check_bad_recipes():
         assert run.returncode == 2 and complaint in run.stderr, run
 
 
+def check_port_in_use():
+    run = subprocess.run(command(RECIPES, "elsewhere"), capture_output=True, text=True, timeout=30)
+    assert run.returncode == 1 and "listening on" not in run.stdout, run
+
+
+def check_data_is_private():
+    files = [path for path in DATA.rglob("*") if path.is_file()]
+    assert files and all(path.stat().st_mode & 0o077 == 0 for path in files), files
+
+
 async def main():
+    os.umask(0o022)
     check_bad_recipes()
     with running_server(allow_few_files):
         await check_busy()
@@ -160,6 +173,8 @@ async def main():
     with running_server() as server:
         await asyncio.gather(*(resume_machine(*machine) for machine in machines))
         await check_quota()
+        check_port_in_use()
+        check_data_is_private()
         server.terminate()
         assert server.wait(30) == 0
 
