@@ -75,21 +75,51 @@ An error is `ERR` and a word, and **closes the connection**. The words are `unkn
 - If every reading is `late`, the machine's clock has jumped. Send `END`, and start the batch again.
 
 ## What's proved
+**A batch and its readings**
 - Whatever readings a batch gets, it's in temper only after they have stayed in each of the three
   bands in turn, for the full holding time and without a gap, and none has been over the limit since
   cooling ended. After a loss, only the readings that follow it count.
-- From rewarming on, a reading over the limit always sends the batch back to melting.
+- From rewarming on, a reading over the limit always sends the batch back to melting as
+  `lost-overshoot`, and any other after a gap does so as `lost-gap`. That word stays until the batch
+  is in temper or is lost again.
 - A segment ends as soon as a new reading completes its holding time, and a late one never ends it.
   A batch stays in temper until an overshoot or a gap.
 - The action, segment and temper that are worked out for a reply match the batch's new state, and
-  the action steers toward that segment's band.
-- Naming a batch again changes nothing about it. Naming a batch, or a reading for it, changes no other.
+  the action steers toward that segment's band. A reading is late just when its time isn't after
+  the latest.
 
-The rest is only tested: reading the recipes and requests, wording the replies, giving each reading
-to the connection's batch, `END`, and keeping an overshoot through dropped connections, crashes,
-power failures and a failing disk. Recipes are checked as they're read.
+**Reconnecting, and the saved batches**
+- Every change to the store starts a new batch from the beginning, and leaves a saved batch with its
+  recipe, and either as it was or one or two readings further on. A request that's added later has to
+  be proved to do the same. The store also checks each change as it runs, and refuses one that gives
+  a batch a head start, changes its recipe, turns a loss into `not-yet`, or puts it in temper
+  straight from melting or without a new reading.
+- Only `READ` moves a batch and only `END` removes one. Each acts on the batch that its connection
+  named last, and on no other. So neither `BATCH` nor a dropped connection clears a saved overshoot.
+- A saved batch can always be named again with its recipe, which changes nothing about it, and the
+  reply has its latest time. A new one needs only a known recipe and a free place.
+- A reading is noted in memory before its save is tried, and the hottest one that's noted is saved
+  with the batch's next reading. If it's an overshoot, that reading is answered `lost-overshoot`.
+  It's dropped only once it's saved, when its batch is gone, or at `OK new`.
+
+**Where the proofs stop.** They take the store's word that it keeps what it has saved, and they're
+about one request or one change at a time. They begin at a parsed request, and end at the values
+that a reply is worded from. "Only `END` removes one" covers the table's `remove`, `remove_range`
+and `clear`.
+
+## What's only tested
+- Reading the recipes, with the default gap, and the requests. Recipes are also checked as they're read.
+- Wording and sending the replies, closing a connection after an error, the time limits, the longest
+  line and `ERR busy`.
+- Keeping an overshoot through restarts, crashes, power failures and a failing disk.
+- Connections that act on one batch at the same time, and that a new batch inherits no reading.
+
+src/main.tests runs the whole server on a simulated network and disk, and compares it with the plain
+version in src/model.tests. test/run.py runs the built server with 200 machines, 100,000 batches
+and a kill. `.ci/run` has the commands for all the proofs and tests.
 
 ## The code
 In src/, recipe.stet has the recipes, progress.stet the tempering rules, and history.stet the proof
-about whole series of readings. state.stet has the saved batches, and unsaved.stet the readings that
-haven't reached the disk. protocol.stet has the wording, and talk.stet handles a connection.
+about whole series of readings. state.stet has the saved batches and the store's rules, and
+unsaved.stet the readings that haven't reached the disk. protocol.stet has the wording, and talk.stet
+handles a connection. The claims in main.stet say which code may move or remove a batch.
