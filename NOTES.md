@@ -27,7 +27,7 @@
   known to be dead. All their readings count, so each batch needs a name of its own. If one ends the
   batch and starts another of that name, the others' readings go to the new one.
 - After `ERR not-saved`, the batch's hottest unsaved reading is saved with its next one, unless the
-  server has restarted meanwhile. After `OK new` there's none, so a batch never inherits one. Cooler
-  unsaved readings count only if the machine sends them again.
+  server has restarted meanwhile. After `OK new` there's none, so a batch never inherits one.
+  Cooler unsaved readings count only if the machine sends them again.
 - A connection is closed after 10 minutes of silence, or if a line takes over 30 seconds to arrive or
   is over 256 bytes. Its batch is kept.

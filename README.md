@@ -90,17 +90,19 @@ An error is `ERR` and a word, and **closes the connection**. The words are `unkn
 
 **Reconnecting, and the saved batches**
 - Every change to the store starts a new batch from the beginning, and leaves a saved batch with its
-  recipe, and either as it was or one or two readings further on. A request that's added later has to
-  be proved to do the same. The store also checks each change as it runs, and refuses one that gives
-  a batch a head start, changes its recipe, turns a loss into `not-yet`, or puts it in temper
+  recipe, and either as it was or one or two readings further on. A request that's added later has
+  to be proved to do the same. The store also checks each change as it runs, and refuses one that
+  gives a batch a head start, changes its recipe, turns a loss into `not-yet`, or puts it in temper
   straight from melting or without a new reading.
 - Only `READ` moves a batch and only `END` removes one. Each acts on the batch that its connection
   named last, and on no other. So neither `BATCH` nor a dropped connection clears a saved overshoot.
-- A saved batch can always be named again with its recipe, which changes nothing about it, and the
-  reply has its latest time. A new one needs only a known recipe and a free place.
+- Naming a saved batch again changes nothing about it, and gives its latest time. The check of a
+  `BATCH` passes just when the recipe is the batch's own, or a new batch has a known recipe and a
+  free place.
 - A reading is noted in memory before its save is tried, and the hottest one that's noted is saved
   with the batch's next reading. If it's an overshoot, that reading is answered `lost-overshoot`.
-  It's dropped only once it's saved, when its batch is gone, or at `OK new`.
+  While the server runs, it's dropped only for one that's as hot, once it's saved, when its batch is
+  gone, or at `OK new`.
 
 **Where the proofs stop.** They take the store's word that it keeps what it has saved, and they're
 about one request or one change at a time. They begin at a parsed request, and end at the values
@@ -108,7 +110,8 @@ that a reply is worded from. "Only `END` removes one" covers the table's `remove
 and `clear`.
 
 ## What's only tested
-- Reading the recipes, with the default gap, and the requests. Recipes are also checked as they're read.
+- Reading the recipes and the requests, and the default gap. Recipes are checked as they're read.
+- That a valid request gets as far as the store, and is answered.
 - Wording and sending the replies, closing a connection after an error, the time limits, the longest
   line and `ERR busy`.
 - Keeping an overshoot through restarts, crashes, power failures and a failing disk.
@@ -121,5 +124,5 @@ and a kill. `.ci/run` has the commands for all the proofs and tests.
 ## The code
 In src/, recipe.stet has the recipes, progress.stet the tempering rules, and history.stet the proof
 about whole series of readings. state.stet has the saved batches and the store's rules, and
-unsaved.stet the readings that haven't reached the disk. protocol.stet has the wording, and talk.stet
-handles a connection. The claims in main.stet say which code may move or remove a batch.
+unsaved.stet the readings that haven't reached the disk. protocol.stet has the wording, and
+talk.stet handles a connection. The claims in main.stet say what may move or remove a batch.

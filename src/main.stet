@@ -27,6 +27,7 @@ claim never uses progress.Progress.after except [talk.record]
 claim never uses talk.record except [talk.Session.respond]
 claim never uses state.State.end except [talk.end]
 claim never uses talk.end except [talk.Session.respond]
+claim never uses talk.Session.respond except [talk.handle_connection]
 claim never uses Unsaved except [talk.open, talk.record, talk.end]
 
 // Nothing else removes a batch. The store's own code is let off, since it has tables of its own.

@@ -27,6 +27,11 @@ type Session { batch_name: Name? = none }
 // Any error closes the connection. After a refused BATCH, the readings that follow would go to the
 // wrong batch, and after an unknown command, the client may be speaking another protocol.
 pub fn handle_connection(edit connection: listener.Connection, recipes: Recipes) {
+  // No request is made up on the machine's behalf, such as an END when it hangs up.
+  claim before Session.respond(_, request, _) {
+    last listener.Connection.read_line returned received and received == request
+  }
+
   var session = Session {}
   loop {
     connection.mark_idle()  // A shutdown doesn't wait for a connection that is between requests.
