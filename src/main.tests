@@ -82,6 +82,22 @@ test "an overshoot counts even if the machine hangs up before the answer" {
   })
 }
 
+test "an overshoot counts even if the answer before it can't be sent" {
+  with_server(() => {
+    temper("before")
+    set_disk_fault(:slow(1s))
+    for request in ["READ 82 32", "READ 84 33", "READ 86 34"] {
+      expect write_bytes("before", "{request}\n", 10ms).bytes().is_empty()
+    }
+
+    close("before")
+    wait(10s)
+
+    _ = send("after", "BATCH b dark")
+    expect send("after", "READ 90 31.5") == "OK heat melt lost-overshoot"
+  })
+}
+
 test "a quick reconnection keeps the temper, and another batch's heat doesn't touch it" {
   with_server(() => {
     temper("before")
