@@ -446,3 +446,36 @@ test "the server agrees with a plain model" (segments_run: SegmentCount, steps: 
     for machine in Machine.all { take_step(edit plain, :read(machine, :usual, :working)) }
   })
 }
+
+// Readings that are sent together, and how long the machine waits before it goes on.
+data Burst { heats: Heats, pause_ms: PauseMs }
+type Heats = List<Heat> where 1 <= it.size <= 3
+type PauseMs = Int where 0 <= it <= 3000
+type Bursts = List<Burst> where it.size <= 6
+
+test "every reading that was sent counts, whenever the machine hangs up" (bursts: Bursts) {
+  with_server(() => {
+    var plain = model.Server {}
+    for _ in 0..3 { take_step(edit plain, :hold_band(:first)) }
+
+    set_disk_fault(:slow(1s), optional: true)
+    var at = plain.batch_of("first")?.latest() else panic("the batch has had readings")
+    for burst in bursts {
+      var lines = ""
+      for heat in burst.heats {
+        at += 10
+        _ = plain.read("first", model.Reading { at, celsius: heat.celsius }, false)
+        lines.add("READ {at} {heat.celsius}\n")
+      }
+
+      _ = write_bytes("first", lines, 10ms)
+      wait(Duration.from_ms(burst.pause_ms))
+    }
+
+    close("first")
+    wait(30s)
+    set_disk_fault(:ok)
+    compare_batch(edit plain, :second, "b", "dark")
+    compare_reading(edit plain, :second, :usual, Heat.working.celsius)
+  })
+}

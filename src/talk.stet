@@ -32,6 +32,13 @@ pub fn handle_connection(edit connection: listener.Connection, recipes: Recipes)
     last listener.Connection.read_line returned received and received == request
   }
 
+  // Nor is one left out. Each line is handled, until a request fails or no more can be read.
+  claim after listener.Connection.read_line returned received {
+    Session.respond(_, received, _) called
+  }
+
+  claim listener.Connection.read_line failed _ or Session.respond failed _
+
   var session = Session {}
   loop {
     connection.mark_idle()  // A shutdown doesn't wait for a connection that is between requests.
