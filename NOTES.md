@@ -31,3 +31,5 @@
   Cooler unsaved readings count only if the machine sends them again.
 - A connection is closed after 10 minutes of silence, or if a line takes over 30 seconds to arrive or
   is over 256 bytes. Its batch is kept.
+- If a reply can't be sent, the requests that have arrived are still handled, but get no `OK`.
+  The connection is then closed after a second of silence.

@@ -98,6 +98,23 @@ test "an overshoot counts even if the answer before it can't be sent" {
   })
 }
 
+test "an overshoot counts even if the machine has stopped reading, and no reply is skipped" {
+  with_server(() => {
+    temper("deaf")
+    set_disk_fault(:slow(1s))
+    backlog = "READ 80 31.5\n".repeat(2500)  // Its replies are more than the network holds.
+    expect write_bytes("deaf", "{backlog}READ 86 34\n", 10ms).bytes().is_empty()
+    set_disk_fault(:ok)
+    wait(2m)
+
+    reply = write_bytes("deaf", "", 10s)
+    expect "OK hold rewarm in-temper late\n".repeat(2499).bytes.starts_with(reply.bytes())
+    expect reply.is_closed()
+    expect send("after", "BATCH b dark") == "OK resumed 86"
+    expect send("after", "READ 90 31.5") == "OK heat melt lost-overshoot"
+  })
+}
+
 test "a quick reconnection keeps the temper, and another batch's heat doesn't touch it" {
   with_server(() => {
     temper("before")
@@ -333,6 +350,18 @@ test "a line has 30 seconds to arrive, however it trickles in, and half of one d
     expect not write_bytes("slow", " 3", 9s).is_closed()
     expect is_closed_within("slow", 2s)
     expect send("after", "BATCH b dark") == "OK resumed 80"
+  })
+}
+
+test "the time that a line spends waiting for its turn doesn't count against its 30 seconds" {
+  with_server(() => {
+    temper("machine")
+    set_disk_fault(:slow(1s))
+    backlog = "READ 80 31.5\n".repeat(40)
+    expect write_bytes("machine", "{backlog}READ 90", 10ms).bytes().is_empty()
+    wait(50s)
+    _ = write_bytes("machine", "", 1s)
+    expect send("machine", " 31.5") == "OK hold rewarm in-temper"
   })
 }
 

@@ -1,6 +1,7 @@
 // Handles one machine's connection. A request is answered only once its effect is on disk.
 import error
 import net
+import tasks
 import server/listener
 import server/rules
 import server/saved_state
@@ -13,6 +14,7 @@ import ./state { Answer, State, database }
 import ./unsaved { Unsaved }
 
 const max_line_size = 256
+const max_read_ahead = 8192  // This fits in the memory that the listener allows for a connection.
 
 pub const options: listener.Options = listener.Options {
   idle_timeout: 10m,
@@ -39,7 +41,7 @@ pub fn handle_connection(edit connection: listener.Connection, recipes: Recipes)
 
   claim listener.Connection.read_line failed _ or Session.respond failed _
 
-  var session = Session {}
+  var session = Session {}, is_answering = true
   loop {
     connection.mark_idle()  // A shutdown doesn't wait for a connection that is between requests.
     line = connection.read_line(max_line_size)
@@ -53,8 +55,27 @@ pub fn handle_connection(edit connection: listener.Connection, recipes: Recipes)
       }
     }
 
-    connection.send("{reply}\n")
+    // A machine that can't be answered may have sent more readings, and they still count. It gets
+    // no later OK, which it would take for this one.
+    if is_answering and not try_reply(edit connection, reply) {
+      is_answering = false
+      connection.idle_timeout = 1s
+    }
   }
+}
+
+// Returns whether the reply was sent. If `connection.send` failed, nothing more could be read.
+fn try_reply(edit connection: listener.Connection, reply: Str) -> Bool {
+  // Writing to a machine that has hung up resets the connection, and some systems then drop the
+  // input that hasn't been read. If the input ends here, `read_line` reports that in its turn.
+  while connection.buffered_size() < max_read_ahead
+      and not net.read_would_block(connection.socket) {
+    connection.fill_buffer() catch _ { break }
+  }
+
+  outcome =
+    tasks.idle_write_timeout(options.write_timeout, () => Net.write(connection.socket, "{reply}\n"))
+  outcome is :sent
 }
 
 fn Session.respond(edit self, line: [u8], recipes: Recipes) -> Text {

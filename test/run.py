@@ -6,6 +6,8 @@ import json
 import os
 import pathlib
 import resource
+import socket
+import struct
 import subprocess
 import time
 
@@ -15,6 +17,7 @@ DATA = pathlib.Path("batches")
 MACHINES = 200
 MAX_BATCHES = 100_000
 FEW_FILES = 128
+BACKLOG = 300
 
 
 def command(recipes, data=DATA):
@@ -92,6 +95,36 @@ async def check_default_gap(recipe_name, recipe):
         assert await ask("END") == "OK"
 
 
+async def check_reset(recipe_name, recipe):
+    """A machine sends a backlog that ends in an overshoot, and its connection is reset at once."""
+    number, _, at, celsius = await run_machine(0, recipe_name, recipe)
+    opening = f"BATCH {batch_name(number)} {recipe_name}"
+    backlog = "".join(f"READ {at + i} {celsius:.2f}\n" for i in range(1, BACKLOG))
+    with socket.create_connection(("127.0.0.1", PORT)) as machine:
+        machine.setsockopt(socket.IPPROTO_TCP, socket.TCP_NODELAY, 1)
+        machine.setsockopt(socket.SOL_SOCKET, socket.SO_LINGER, struct.pack("ii", 1, 0))
+        machine.sendall(f"{opening}\n{backlog}".encode())
+        time.sleep(0.002)  # The server is then partway through the backlog.
+        machine.sendall(f"READ {at + BACKLOG} {recipe['limit'] + 0.5}\n".encode())
+
+    async with connection() as ask:
+        deadline = time.monotonic() + 30
+        while await ask(opening) != f"OK resumed {at + BACKLOG}":
+            assert time.monotonic() < deadline, "the overshoot was dropped"
+            await asyncio.sleep(0.05)
+        assert await ask(f"READ {at + BACKLOG + 1} {celsius:.2f}") == "OK heat melt lost-overshoot"
+        assert await ask("END") == "OK"
+
+
+def check_half_close():
+    """A client that has finished sending still gets every reply, and the error that ends them."""
+    with socket.create_connection(("127.0.0.1", PORT), timeout=60) as machine:
+        machine.sendall(b"BATCH piped dark\nREAD 0 22\nEND\nEND\n")
+        machine.shutdown(socket.SHUT_WR)
+        replies = machine.makefile().read()
+    assert replies == "OK new\nOK heat melt not-yet\nOK\nERR no-batch\n", replies
+
+
 async def start_batches(numbers):
     async with connection() as ask:
         for number in numbers:
@@ -160,6 +193,8 @@ async def main():
     with running_server():
         for recipe in recipes:
             await check_default_gap(*recipe)
+            await check_reset(*recipe)
+        check_half_close()
         machines = await asyncio.gather(
             *(run_machine(i, *recipes[i % len(recipes)]) for i in range(MACHINES))
         )
