@@ -150,6 +150,19 @@ test "an overshoot that couldn't be saved still counts, and only once" {
   })
 }
 
+test "a reading below the band starts the holding time again, even if it couldn't be saved" {
+  with_server(() => {
+    expect send("before", "BATCH b dark\nREAD 5 46\nREAD 20 46").ends_with("OK hold melt not-yet")
+    set_disk_fault(:full)
+    expect send("before", "READ 25 40") == "ERR not-saved"
+
+    set_disk_fault(:ok)
+    expect send("after", "BATCH b dark") == "OK resumed 20"
+    expect send("after", "READ 35 46") == "OK hold melt not-yet"
+    expect send("after", "READ 50 46\nREAD 65 46") == "OK hold melt not-yet\nOK cool cool not-yet"
+  })
+}
+
 // This runs many times, with a crash, a power loss, a full disk or a failed sync at each step.
 test "whatever fails, an overshoot is kept once it's answered, or sent again" {
   with_server(() => {
