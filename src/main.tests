@@ -521,3 +521,45 @@ test "every reading that was sent counts, whenever the machine hangs up" (bursts
     compare_reading(edit plain, :second, :usual, Heat.working.celsius)
   })
 }
+
+// Where a reading is, by the band of the segment that's running.
+type Place = below | bottom | top | above
+
+// Starts batch b, and keeps it in each band in turn until five seconds before `end`.
+fn hold_until_nearly(connection: Str, end: Int) {
+  var lines = "BATCH b dark"
+  for at in 5..end by 5 {
+    lines.add("\nREAD {at} {if at <= 35 { 45 } else if at <= 60 { 27 } else { 31 }}")
+  }
+
+  expect send(connection, lines).starts_with("OK new")
+}
+
+// This doesn't know how the server keeps unsaved readings, and doesn't ask the model.
+test "a segment ends just if its readings stayed in the band, saved or not" {
+  (end, low, high, if_held, if_not) = each(
+    (35, 45, 50, "cool cool not-yet", "hold melt not-yet"),
+    (60, 27, 28, "heat rewarm not-yet", "hold cool not-yet"),
+    (75, 31, 32, "hold rewarm in-temper", "hold rewarm not-yet"),
+  )
+  unsaved = [each(Place.all), each(Place.all), each(Place.all)]
+  with_server(() => {
+    hold_until_nearly("machine", end)
+    set_disk_fault(:full)
+    for index, place in unsaved {
+      celsius = match place {
+        :below => low - 1
+        :bottom => low
+        :top => high
+        :above => high + 1
+      }
+
+      expect send("machine", "READ {end - 4 + index} {celsius}") == "ERR not-saved"
+      expect send("machine", "BATCH b dark") == "OK resumed {end - 5}"
+    }
+
+    set_disk_fault(:ok)
+    has_stayed = unsaved.all(place => place is :bottom | :top)
+    expect send("machine", "READ {end} {low}") == "OK {if has_stayed { if_held } else { if_not }}"
+  })
+}
