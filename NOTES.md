@@ -26,9 +26,9 @@
 - Several connections may name one batch, since a machine can reconnect before its old connection is
   known to be dead. All their readings count, so each batch needs a name of its own. If one ends the
   batch and starts another of that name, the others' readings go to the new one.
-- After `ERR not-saved`, the batch's hottest unsaved reading is saved with its next one, unless the
-  server has restarted meanwhile. After `OK new` there's none, so a batch never inherits one.
-  Cooler unsaved readings count only if the machine sends them again.
+- Readings that got `ERR not-saved` count against their batch. The hottest that's above the band, or
+  else the coolest that's below it, is saved with the next reading, unless the server has restarted
+  meanwhile. The rest count only if the machine sends them again. After `OK new` there are none.
 - A connection is closed after 10 minutes of silence, or if a line takes over 30 seconds to arrive or
   is over 256 bytes. Its batch is kept.
 - If a reply can't be sent, the requests that have arrived are still handled, but get no `OK`.

@@ -99,10 +99,11 @@ An error is `ERR` and a word, and **closes the connection**. The words are `unkn
 - Naming a saved batch again changes nothing about it, and gives its latest time. The check of a
   `BATCH` passes just when the recipe is the batch's own, or a new batch has a known recipe and a
   free place.
-- A reading is noted in memory before its save is tried, and the hottest one that's noted is saved
-  with the batch's next reading. If it's an overshoot, that reading is answered `lost-overshoot`.
-  While the server runs, it's dropped only for one that's as hot, once it's saved, when its batch is
-  gone, or at `OK new`.
+- A reading is noted in memory before its save is tried, and the hottest and the coolest that are
+  noted count with the batch's next reading. If either is outside the band, the holding time starts
+  again, and if one is an overshoot, that reading is answered `lost-overshoot`. While the server
+  runs, each is dropped only for one that's as hot or as cool, once it has counted, when its batch
+  is gone, or at `OK new`.
 
 **Where the proofs stop.** They take the store's word that it keeps what it has saved, and they're
 about one request or one change at a time. They begin at a parsed request, and end at the values

@@ -75,9 +75,12 @@ pub fn Server.read(edit self, connection: Str, reading: Reading, is_disk_full: B
   batch.unsaved.push(reading)
   if is_disk_full { return "ERR not-saved" }
 
-  hottest = batch.unsaved.sorted_by(unsaved => unsaved.celsius).last() else reading
+  (_, low, high, _) = segments[batch.segment]
+  above = batch.unsaved.filter(r => r.celsius > high).sorted_by(r => r.celsius)
+  below = batch.unsaved.filter(r => r.celsius < low).sorted_by(r => -r.celsius)
+  worst = (below + above).last() else reading
   batch.unsaved.clear()
-  if hottest != reading { _ = batch.read(hottest) }
+  if worst != reading { _ = batch.read(worst) }
   batch.read(reading)
 }
 

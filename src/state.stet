@@ -6,6 +6,7 @@ import ./name { Name }
 import ./progress { Action, Progress, Reading, Temper }
 import ./recipe { Recipe, Recipes, Seconds, Segment }
 import ./refusal { Refusal }
+import ./unsaved { Extremes }
 
 const max_batches = 100_000
 
@@ -154,19 +155,20 @@ fn State.record(edit self, name: Name, reading: Reading) -> Answer {
   }
 }
 
-// Records a reading, after the batch's hottest unsaved one, which may be the same.
+// Records a reading. If the batch's unsaved ones left the band, one that did is recorded first.
 pub fn State.record_with_unsaved(
   edit self,
   name: Name,
   reading: Reading,
-  hottest: Reading,
+  unsaved: Extremes,
 ) -> Answer {
   claim succeeds == (old @batches).has(name)
   claim if (old @batches).get(name) is some(before) {
-    caught_up = if hottest == reading {
-      before.progress
+    band = progress.target_of(before.recipe, before.progress.segment)
+    caught_up = if unsaved.outside(band) is some(stray) and stray != reading {
+      before.progress.after(before.recipe, stray)
     } else {
-      before.progress.after(before.recipe, hottest)
+      before.progress
     }
 
     @batches.get(name) == Batch { ..before, progress: caught_up.after(before.recipe, reading) }
@@ -180,12 +182,29 @@ pub fn State.record_with_unsaved(
 
   // An overshoot counts even if it wasn't saved at the time, whatever reading comes next.
   claim if succeeds and (old @batches).get(name) is some(before) {
-    if before.progress.segment is :rewarm and hottest.celsius > before.recipe.limit {
+    if before.progress.segment is :rewarm and unsaved.hottest.celsius > before.recipe.limit {
       result.temper is :lost_overshoot
     }
   }
 
-  if hottest != reading { _ = @record(name, hottest) }
+  // So does leaving the band: none of the holding time before this reading counts.
+  claim if (old @batches).get(name) is some(before) and @batches.get(name) is some(saved) {
+    band = progress.target_of(before.recipe, before.progress.segment)
+    if unsaved.coolest.celsius < band.low or unsaved.hottest.celsius > band.high {
+      (was, now) = (before.progress, saved.progress)
+      has_ended_segment = match was.segment {
+        :melt | :cool => now.segment != was.segment
+        :rewarm => now.temper is :in_temper and was.temper is not :in_temper
+      }
+
+      (now.held_since is none or now.held_since == reading.at)
+        and (band.hold_seconds == 0 or not has_ended_segment)
+    }
+  }
+
+  batch = @batches.get(name) else fail Refusal.no_batch
+  target = batch.recipe.target(batch.progress.segment)
+  if unsaved.outside(target) is some(stray) and stray != reading { _ = @record(name, stray) }
   @record(name, reading)
 }
 

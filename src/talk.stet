@@ -133,8 +133,8 @@ fn open(name: Name, recipe_name: Name, recipes: Recipes) -> Seconds? {
   latest = database.change(rules.no_caller(), (state, _) => state.open(name, recipe_name, recipes))
 
   // An earlier batch of this name may have left a reading, since its END can fail after it's saved,
-  // or still be under way. A batch with no readings isn't rewarming, so this can't drop an
-  // overshoot.
+  // or still be under way. A batch with no readings isn't rewarming or holding, so this can't drop
+  // one that counts.
   if latest is none { Unsaved.forget(name) }
   latest
 }
@@ -162,16 +162,16 @@ fn record(name: Name, reading: Reading) -> Answer {
   claim if succeeds { saved_state.Database<State>.change<Answer> returned result }
   claim if succeeds { State.record_with_unsaved returned result }
 
-  hottest = Unsaved.note(name, reading)
+  extremes = Unsaved.note(name, reading)
   answer = database.change(
     rules.no_caller(),
-    (state, _) => state.record_with_unsaved(name, reading, hottest),
+    (state, _) => state.record_with_unsaved(name, reading, extremes),
   ) catch Refusal(refusal) {
     Unsaved.forget(name)  // Another connection has ended the batch.
     fail refusal
   }
 
-  Unsaved.mark_saved(name, hottest)
+  Unsaved.mark_saved(name, extremes)
   answer
 }
 

@@ -1,46 +1,83 @@
-// The hottest reading of each batch that has arrived but isn't known to be on disk. A failed save
-// closes the connection, so without this, reconnecting would clear an overshoot that it held.
+// What's known of each batch's readings that have arrived but aren't known to be on disk. A failed
+// save closes the connection, so without this, reconnecting would clear an overshoot that it held,
+// or hide that the batch left its band.
 import ./name { Name }
 import ./progress { Reading }
+import ./recipe { Target }
 
 pub shared port Unsaved = Readings { note, mark_saved, forget }
 
-pub type Readings { hottest: Map<Name, Reading> = Map() }
+// These two stand for any number of readings. If one of those left a band, so did one of these.
+pub type Extremes { pub readonly coolest: Reading, pub readonly hottest: Reading }
+  claim @coolest.celsius <= @hottest.celsius
+
+fn Extremes.of_one(reading: Reading) -> Extremes { Extremes { coolest: reading, hottest: reading } }
+
+fn Extremes.has(self, reading: Reading) -> Bool { reading == @coolest or reading == @hottest }
+
+// Returns one that's outside the band. The hottest comes first, since it may be an overshoot.
+pub fn Extremes.outside(self, target: Target) -> Reading? {
+  if @hottest.celsius > target.high { return @hottest }
+  if @coolest.celsius < target.low { return @coolest }
+  none
+}
+
+pub type Readings { extremes: Map<Name, Extremes> = Map() }
 
 pub fn Readings.new() -> Readings { Readings {} }
 
-// Returns the batch's hottest unsaved reading, counting this one. It has to be saved with this one.
-pub fn Readings.note(edit self, name: Name, reading: Reading) -> Reading {
-  // If either reading is over a limit, then so is the one that's kept.
-  spec waiting = (old @hottest).get(name) else reading
-  claim result == reading or result == waiting
-  claim result.celsius >= reading.celsius and result.celsius >= waiting.celsius
-  claim @hottest.get(name) == result
+// Returns the extremes of the batch's unsaved readings, counting this one.
+pub fn Readings.note(edit self, name: Name, reading: Reading) -> Extremes {
+  spec waiting = (old @extremes).get(name) else Extremes { coolest: reading, hottest: reading }
+  claim result.coolest == reading or result.coolest == waiting.coolest
+  claim result.hottest == reading or result.hottest == waiting.hottest
+  claim result.coolest.celsius <= reading.celsius <= result.hottest.celsius
+  claim result.coolest.celsius <= waiting.coolest.celsius
+  claim result.hottest.celsius >= waiting.hottest.celsius
+  claim @extremes.get(name) == result
   claim every other: Name {
-    if other != name { @hottest.get(other) == (old @hottest).get(other) }
+    if other != name { @extremes.get(other) == (old @extremes).get(other) }
   }
 
-  if @hottest.get(name) is some(earlier) and earlier.celsius > reading.celsius { return earlier }
-  @hottest[name] = reading
-  reading
+  earlier = @extremes.get(name) else Extremes.of_one(reading)
+  extremes = Extremes {
+    coolest: if earlier.coolest.celsius < reading.celsius { earlier.coolest } else { reading },
+    hottest: if earlier.hottest.celsius > reading.celsius { earlier.hottest } else { reading },
+  }
+
+  @extremes[name] = extremes
+  extremes
 }
 
-// Another connection may have noted a hotter reading meanwhile, and that one stays.
-pub fn Readings.mark_saved(edit self, name: Name, reading: Reading) {
-  spec waiting = (old @hottest).get(name)
-  claim if waiting == reading { not @hottest.has(name) } else { @hottest.get(name) == waiting }
-  claim every other: Name {
-    if other != name { @hottest.get(other) == (old @hottest).get(other) }
+// Another connection may have noted a cooler or a hotter reading meanwhile, and that one stays.
+pub fn Readings.mark_saved(edit self, name: Name, saved: Extremes) {
+  claim every reading: Reading {
+    is_kept(@extremes.get(name), reading)
+      == (is_kept((old @extremes).get(name), reading) and not is_kept(saved, reading))
   }
 
-  if @hottest.get(name) == reading { _ = @hottest.swap_remove(name) }
+  claim every other: Name {
+    if other != name { @extremes.get(other) == (old @extremes).get(other) }
+  }
+
+  waiting = @extremes.get(name) else return
+  match (saved.has(waiting.coolest), saved.has(waiting.hottest)) {
+    (true, true) => _ = @extremes.swap_remove(name)
+    (true, false) => @extremes[name] = Extremes.of_one(waiting.hottest)
+    (false, true) => @extremes[name] = Extremes.of_one(waiting.coolest)
+    (false, false) => {}
+  }
+}
+
+spec fn is_kept(kept: Extremes?, reading: Reading) -> Bool {
+  kept?.coolest == reading or kept?.hottest == reading
 }
 
 pub fn Readings.forget(edit self, name: Name) {
-  claim not @hottest.has(name)
+  claim not @extremes.has(name)
   claim every other: Name {
-    if other != name { @hottest.get(other) == (old @hottest).get(other) }
+    if other != name { @extremes.get(other) == (old @extremes).get(other) }
   }
 
-  _ = @hottest.swap_remove(name)
+  _ = @extremes.swap_remove(name)
 }

@@ -1,13 +1,15 @@
-test "a hotter reading is kept when a cooler one's save ends" {
+test "a hotter or a cooler reading is kept when another one's save ends" {
   var readings = Readings.new()
   warm = Reading { at: 1, celsius: 31 }
   hot = Reading { at: 2, celsius: 34 }
-  expect readings.note("b", warm) == warm
-  expect readings.note("b", hot) == hot
-  expect readings.note("other", warm) == warm
+  cold = Reading { at: 2, celsius: 20 }
+  both = each(Extremes { coolest: warm, hottest: hot }, Extremes { coolest: cold, hottest: warm })
+  expect readings.note("b", warm) == Extremes.of_one(warm)
+  expect readings.note("b", if both.has(hot) { hot } else { cold }) == both
+  expect readings.note("other", warm) == Extremes.of_one(warm)
 
-  readings.mark_saved("b", warm)
-  expect readings.note("b", warm) == hot
-  readings.mark_saved("b", hot)
-  expect readings.note("b", warm) == warm
+  readings.mark_saved("b", Extremes.of_one(warm))
+  expect readings.note("b", warm) == both
+  readings.mark_saved("b", both)
+  expect readings.note("b", warm) == Extremes.of_one(warm)
 }
