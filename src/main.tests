@@ -191,6 +191,33 @@ test "END frees a name, and the next batch inherits nothing" {
   })
 }
 
+// Leaves the connection "stale" open on a batch b that overshot, and has since been ended.
+fn leave_stale_connection() {
+  temper("stale")
+  expect send("stale", "READ 85 34") == "OK heat melt lost-overshoot"
+  expect send("ender", "BATCH b dark\nEND") == "OK resumed 85\nOK"
+}
+
+test "a batch that overshot isn't called in temper because a later one of its name is" {
+  with_server(() => {
+    leave_stale_connection()
+    temper("machine")
+    expect send("stale", "READ 90 31.5") == "ERR no-batch"
+    expect send("machine", "BATCH b dark") == "OK resumed 80"
+  })
+}
+
+test "an END that's held up on an old connection doesn't clear the next batch's overshoot" {
+  with_server(() => {
+    leave_stale_connection()
+    temper("machine")
+    expect send("machine", "READ 86 34") == "OK heat melt lost-overshoot"
+    expect send("stale", "END") == "OK"
+    expect send("after", "BATCH b dark\nREAD 90 31.5")
+      == "OK resumed 86\nOK heat melt lost-overshoot"
+  })
+}
+
 // Starts batch b anew. A reading from the last batch of that name would make this one's late.
 fn expect_fresh_batch(connection: Str) {
   expect send(connection, "BATCH b dark\nREAD 0 22") == "OK new\nOK heat melt not-yet"
