@@ -55,8 +55,10 @@ fn steering(segment: Int, celsius: Int) -> Text {
   "{action} {name}"
 }
 
-// `named` has the batch that each connection named last.
+// `named` has the batch that each connection named last, which is `ended` once that batch is.
 pub data Server { batches: Map<Text, Batch> = Map(), named: Map<Text, Text> = Map() }
+
+const ended = ""  // No batch can have this name.
 
 pub fn Server.batch_of(self, connection: Str) -> Batch? { @batches.get(try @named.get(connection)) }
 
@@ -87,6 +89,10 @@ pub fn Server.read(edit self, connection: Str, reading: Reading, is_disk_full: B
 pub fn Server.end(edit self, connection: Str) -> Text {
   name = @named.swap_remove(connection) else return "ERR no-batch"
   _ = @batches.swap_remove(name)
+  for _, edit other in @named {
+    if other == name { other = ended }
+  }
+
   "OK"
 }
 
