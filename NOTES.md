@@ -24,8 +24,9 @@
   begin the next holding time.
 - A reading that's both an overshoot and after a gap is reported as an overshoot.
 - Several connections may name one batch, since a machine can reconnect before its old connection is
-  known to be dead. All their readings count, so each batch needs a name of its own. If one ends the
-  batch and starts another of that name, the others' readings go to the new one.
+  known to be dead. All their readings count, so each batch needs a name of its own. Once one ends the
+  batch, the others get `ERR no-batch` for a reading, and their `END` does nothing, even if the name
+  has been used again.
 - Readings that got `ERR not-saved` count against their batch. The hottest that's above the band, or
   else the coolest that's below it, is saved with the next reading, unless the server has restarted
   meanwhile. The rest count only if the machine sends them again. After `OK new` there are none.

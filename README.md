@@ -92,10 +92,11 @@ An error is `ERR` and a word, and **closes the connection**. The words are `unkn
 - Every change to the store starts a new batch from the beginning, and leaves a saved batch with its
   recipe, and either as it was or one or two readings further on. A request that's added later has
   to be proved to do the same. The store also checks each change as it runs, and refuses one that
-  gives a batch a head start, changes its recipe, turns a loss into `not-yet`, or puts it in temper
-  straight from melting or without a new reading.
+  gives a batch a head start, changes its recipe, changes or reuses its serial number, turns a loss
+  into `not-yet`, or puts it in temper straight from melting or without a new reading.
 - Only `READ` moves a batch and only `END` removes one. Each acts on the batch that its connection
-  named last, and on no other. So neither `BATCH` nor a dropped connection clears a saved overshoot.
+  opened last, and on no other, not even a later one of the same name. So neither `BATCH` nor a
+  dropped connection clears a saved overshoot.
 - Naming a saved batch again changes nothing about it, and gives its latest time. The check of a
   `BATCH` passes just when the recipe is the batch's own, or a new batch has a known recipe and a
   free place.
@@ -116,7 +117,7 @@ and `clear`.
 - Wording and sending the replies, closing a connection after an error, the time limits, the longest
   line and `ERR busy`.
 - Keeping an overshoot through restarts, crashes, power failures and a failing disk.
-- Connections that act on one batch at the same time, and that a new batch inherits no reading.
+- Connections that act on one batch at the same time.
 
 src/main.tests runs the whole server on a simulated network and disk, and compares it with the plain
 version in src/model.tests. test/run.py runs the built server with 200 machines, 100,000 batches

@@ -292,6 +292,30 @@ test "a reading for a batch that has ended isn't kept for the next one, even if 
   })
 }
 
+test "a connection to a batch that has ended can't add or drop the next one's unsaved reading" {
+  with_server(() => {
+    leave_stale_connection()
+    leave_unsaved_overshoot()
+    (request, reply) = each(("READ 90 60", "ERR no-batch"), ("END", "OK"))
+    expect send("stale", request) == reply
+    expect send("machine", "BATCH b dark\nREAD 86 31.5")
+      == "OK resumed 80\nOK heat melt lost-overshoot"
+  })
+}
+
+test "a reading that races with END and BATCH never reaches the next batch" {
+  with_server(() => {
+    temper("stale")
+    expect send("machine", "BATCH b dark") == "OK resumed 80"
+    (_, started) = simulate(only: [], () => {
+      tasks.all(() => send("stale", "READ 85 34"), () => send("machine", "END\nBATCH b dark"))
+    })
+
+    expect started == "OK\nOK new"
+    expect send("machine", "READ 0 22") == "OK heat melt not-yet"
+  })
+}
+
 test "END ends only the batch that the connection named last" {
   with_server(() => {
     temper("machine")

@@ -2,7 +2,7 @@
 // restart.
 import server/saved_state
 import server/store
-import ./name { Name }
+import ./name { BatchId, Name }
 import ./progress { Action, Progress, Reading, Temper }
 import ./recipe { Recipe, Recipes, Seconds, Segment }
 import ./refusal { Refusal }
@@ -11,12 +11,19 @@ import ./unsaved { Extremes }
 const max_batches = 100_000
 
 // A batch has its own copy of its recipe, so that an edit to the file can't move its limit.
-data Batch { recipe_name: Name, recipe: Recipe, progress: Progress }
+// Those that were saved without a serial number have 0, which no new batch gets.
+data Batch { recipe_name: Name, recipe: Recipe, progress: Progress, serial: Int = 0 }
+
+// What BATCH finds. `latest` is the batch's highest timestamp so far.
+pub data Opened { id: BatchId, latest: Seconds? }
 
 // What a machine is told after a reading.
 pub data Answer { action: Action, segment: Segment, temper: Temper, is_late: Bool }
 
-pub type State { batches: store.Table<Name, Batch> = store.Table(max_rows: max_batches) }
+pub type State {
+  batches: store.Table<Name, Batch> = store.Table(max_rows: max_batches),
+  last_serial: Int = 0,
+}
 
 pub State is store.Tables
 
@@ -34,6 +41,16 @@ pub State is saved_state.Stored {
 
     kept_recipe = tx.keeps_rule("a batch keeps its recipe", all_edits(before, after, keeps_recipe))
     proved require kept_recipe
+
+    has_own_serials = before.last_serial <= after.last_serial
+      and after.batches.all_changes(before.batches, (_, was, now) => match (was, now) {
+        (none, some(batch)) => before.last_serial < batch.serial <= after.last_serial
+        (some(old_batch), some(batch)) => batch.serial == old_batch.serial
+        else => true
+      })
+
+    kept_serials = tx.keeps_rule("a batch has its own serial number", has_own_serials)
+    proved require kept_serials
 
     kept_loss = tx.keeps_rule("a loss isn't cleared", all_edits(before, after, keeps_loss))
     proved require kept_loss
@@ -81,16 +98,27 @@ spec fn moved_by_readings(was: Batch, now: Batch) -> Bool {
 
 pub const database = saved_state.Database<State>.new()
 
-// Starts a batch, unless there's one of that name already. Returns its highest timestamp so far.
-pub fn State.open(edit self, name: Name, recipe_name: Name, recipes: Recipes) -> Seconds? {
+// Returns none if the batch has ended, even if a later one has its name.
+fn State.find(self, id: BatchId) -> Batch? {
+  claim result
+    == (if @batches.get(id.name)?.serial == id.serial { @batches.get(id.name) } else { none })
+
+  batch = try @batches.get(id.name)
+  if batch.serial == id.serial { batch } else { none }
+}
+
+// Starts a batch, unless there's one of that name already.
+pub fn State.open(edit self, name: Name, recipe_name: Name, recipes: Recipes) -> Opened {
   // Naming a batch again changes nothing about it, and a new one starts from the beginning.
   claim if (old @batches).has(name) { @batches.get(name) == (old @batches).get(name) }
   claim if not (old @batches).has(name) and @batches.get(name) is some(batch) {
     batch.progress == Progress.new()
       and batch.recipe_name == recipe_name
       and recipes.get(recipe_name) == batch.recipe
+      and old @last_serial < batch.serial <= @last_serial
   }
 
+  claim old @last_serial <= @last_serial
   claim every other: Name {
     if other != name { @batches.get(other) == (old @batches).get(other) }
   }
@@ -98,20 +126,31 @@ pub fn State.open(edit self, name: Name, recipe_name: Name, recipes: Recipes) ->
   // A machine can always go back to its batch, and is told where to carry on from. A new batch
   // needs only a known recipe and a free place.
   claim succeeds == (@batches.get(name)?.recipe_name == recipe_name)
-  claim if succeeds { result == (old @batches).get(name)?.progress.latest }
+  claim if succeeds { result.latest == (old @batches).get(name)?.progress.latest }
+  claim if succeeds {
+    result.id.name == name and @batches.get(name)?.serial == result.id.serial
+  }
+
   claim if not (old @batches).has(name) {
     succeeds == (recipes.has(recipe_name) and (old @batches).size() < 100_000)
   }
 
   if @batches.get(name) is some(batch) {
     if batch.recipe_name != recipe_name { fail Refusal.wrong_recipe }
-    return batch.progress.latest
+    return Opened { id: BatchId { name, serial: batch.serial }, latest: batch.progress.latest }
   }
 
   recipe = recipes.get(recipe_name) else fail Refusal.unknown_recipe
   if @batches.size() >= max_batches { fail Refusal.too_many }
-  @batches.insert(name, Batch { recipe_name, recipe, progress: Progress.new() })
-  none
+  @last_serial += 1
+  @batches.insert(name, Batch {
+    recipe_name,
+    recipe,
+    progress: Progress.new(),
+    serial: @last_serial,
+  })
+
+  Opened { id: BatchId { name, serial: @last_serial }, latest: none }
 }
 
 fn State.record(edit self, name: Name, reading: Reading) -> Answer {
@@ -158,12 +197,16 @@ fn State.record(edit self, name: Name, reading: Reading) -> Answer {
 // Records a reading. If the batch's unsaved ones left the band, one that did is recorded first.
 pub fn State.record_with_unsaved(
   edit self,
-  name: Name,
+  id: BatchId,
   reading: Reading,
   unsaved: Extremes,
 ) -> Answer {
-  claim succeeds == (old @batches).has(name)
-  claim if (old @batches).get(name) is some(before) {
+  // A reading for a batch that has ended doesn't reach a later one of that name.
+  spec name = id.name
+  spec found = (old self).find(id)
+  claim succeeds == (found is not none)
+  claim if found is none { @batches.get(name) == (old @batches).get(name) }
+  claim if found is some(before) {
     band = progress.target_of(before.recipe, before.progress.segment)
     caught_up = if unsaved.outside(band) is some(stray) and stray != reading {
       before.progress.after(before.recipe, stray)
@@ -181,14 +224,14 @@ pub fn State.record_with_unsaved(
   claim if succeeds { last State.record(_, name, reading) returned result }
 
   // An overshoot counts even if it wasn't saved at the time, whatever reading comes next.
-  claim if succeeds and (old @batches).get(name) is some(before) {
+  claim if succeeds and found is some(before) {
     if before.progress.segment is :rewarm and unsaved.hottest.celsius > before.recipe.limit {
       result.temper is :lost_overshoot
     }
   }
 
   // So does leaving the band: none of the holding time before this reading counts.
-  claim if (old @batches).get(name) is some(before) and @batches.get(name) is some(saved) {
+  claim if found is some(before) and @batches.get(name) is some(saved) {
     band = progress.target_of(before.recipe, before.progress.segment)
     if unsaved.coolest.celsius < band.low or unsaved.hottest.celsius > band.high {
       (was, now) = (before.progress, saved.progress)
@@ -202,18 +245,20 @@ pub fn State.record_with_unsaved(
     }
   }
 
-  batch = @batches.get(name) else fail Refusal.no_batch
+  batch = @find(id) else fail Refusal.no_batch
   target = batch.recipe.target(batch.progress.segment)
-  if unsaved.outside(target) is some(stray) and stray != reading { _ = @record(name, stray) }
-  @record(name, reading)
+  if unsaved.outside(target) is some(stray) and stray != reading { _ = @record(id.name, stray) }
+  @record(id.name, reading)
 }
 
 // A later batch of the same name starts from the beginning, so this can't put one in temper.
-pub fn State.end(edit self, name: Name) {
-  claim not @batches.has(name)
+pub fn State.end(edit self, id: BatchId) {
+  claim if (old self).find(id) is not none { not @batches.has(id.name) }
   claim every other: Name {
-    if other != name { @batches.get(other) == (old @batches).get(other) }
+    if other != id.name or (old self).find(id) is none {
+      @batches.get(other) == (old @batches).get(other)
+    }
   }
 
-  @batches.remove(name)
+  if @find(id) is not none { @batches.remove(id.name) }
 }

@@ -3,11 +3,11 @@ import ./samples { dark }
 
 test "a batch keeps the recipe that it started with, whatever happens to the file" {
   var state = State {}
-  expect state.open("b", "dark", Map.of_pairs([("dark", dark())])) is none
+  expect state.open("b", "dark", Map.of_pairs([("dark", dark())])).latest is none
 
   hotter = Recipe { ..dark(), melt: recipe.Target { low: 55, high: 58, hold_seconds: 1 } }
-  expect state.open("b", "dark", Map.of_pairs([("dark", hotter)])) is none
-  expect state.open("b", "dark", Map()) is none
+  expect state.open("b", "dark", Map.of_pairs([("dark", hotter)])).latest is none
+  expect state.open("b", "dark", Map()).latest is none
   expect state.record("b", Reading { at: 0, celsius: 46 }).action == :hold
 }
 
@@ -19,7 +19,7 @@ fn batch_after(temperatures: [recipe.Celsius]) -> Batch {
     progress = progress.after(dark(), Reading { at, celsius })
   }
 
-  Batch { recipe_name: "dark", recipe: dark(), progress }
+  Batch { recipe_name: "dark", recipe: dark(), progress, serial: 1 }
 }
 
 const into_temper: List<recipe.Celsius> = [46, 46, 46, 46, 27, 27, 27, 31, 31]
@@ -29,6 +29,7 @@ fn broken_rule(was: Batch?, now: Batch) -> Text? {
   var before = State {}
   if was is some(batch) { before.batches.put("b", batch) }
   var after = copy before
+  after.last_serial = 1
   after.batches.put("b", now)
 
   var tx = fake_tx("", Moment.epoch())
@@ -48,6 +49,13 @@ test "the store refuses to change a batch's recipe" {
   lenient = Batch { ..batch, recipe: Recipe { ..dark(), limit: 40 } }
   expect broken_rule(batch, lenient) == "a batch keeps its recipe"
   expect broken_rule(batch, Batch { ..batch, recipe_name: "milk" }) == "a batch keeps its recipe"
+}
+
+test "the store refuses to change a batch's serial number, or to use one twice" {
+  rule = "a batch has its own serial number"
+  batch = batch_after([])
+  expect broken_rule(batch, Batch { ..batch, serial: 2 }) == rule
+  expect broken_rule(none, Batch { ..batch, serial: each(0, 2) }) == rule
 }
 
 test "the store refuses to put a batch that overshot back in temper, or to forget that it did" {

@@ -5,12 +5,12 @@ import tasks
 import server/listener
 import server/rules
 import server/saved_state
-import ./name { Name }
+import ./name { BatchId, Name }
 import ./progress { Reading }
 import ./protocol
-import ./recipe { Recipes, Seconds }
+import ./recipe { Recipes }
 import ./refusal { Refusal }
-import ./state { Answer, State, database }
+import ./state { Answer, Opened, State, database }
 import ./unsaved { Unsaved }
 
 const max_line_size = 256
@@ -24,7 +24,7 @@ pub const options: listener.Options = listener.Options {
 }
 
 // All that a connection remembers is which batch its readings are for.
-type Session { batch_name: Name? = none }
+type Session { batch: BatchId? = none }
 
 // Any error closes the connection. After a refused BATCH, the readings that follow would go to the
 // wrong batch, and after an unknown command, the client may be speaking another protocol.
@@ -79,82 +79,81 @@ fn try_reply(edit connection: listener.Connection, reply: Str) -> Bool {
 }
 
 fn Session.respond(edit self, line: [u8], recipes: Recipes) -> Text {
-  // Each request does its own job and no other, to the batch that this connection named last.
+  // Each request does its own job and no other, to the batch that this connection opened last.
   claim before open(name, recipe_name, _) {
     protocol.parse(line) returned :batch(name, recipe_name)
   }
 
-  claim before record(name, reading) {
-    old @batch_name == name and protocol.parse(line) returned :read(reading)
+  claim before record(id, reading) {
+    old @batch == id and protocol.parse(line) returned :read(reading)
   }
 
-  claim before end(name) {
-    old @batch_name == name and protocol.parse(line) returned :end
-  }
+  claim before end(id) { old @batch == id and protocol.parse(line) returned :end }
 
   claim if succeeds {
     any protocol.parse(_) returned request {
       match request {
-        :batch(name, _) => @batch_name == name
-          and last open returned latest
-          and result == protocol.batch_reply(latest)
-        :read(_) => @batch_name == old @batch_name
+        :batch(_, _) => last open returned opened
+          and @batch == opened.id
+          and result == protocol.batch_reply(opened.latest)
+        :read(_) => @batch == old @batch
           and last record returned answer
           and result == protocol.reading_reply(answer)
-        :end => @batch_name is none and end returned _
+        :end => @batch is none and end returned _
       }
     }
   }
 
   match protocol.parse(line) {
     :batch(name, recipe_name) => {
-      latest = open(name, recipe_name, recipes)
-      @batch_name = name
-      protocol.batch_reply(latest)
+      opened = open(name, recipe_name, recipes)
+      @batch = opened.id
+      protocol.batch_reply(opened.latest)
     }
     :read(reading) => {
-      name = @batch_name else fail Refusal.no_batch
-      protocol.reading_reply(record(name, reading))
+      id = @batch else fail Refusal.no_batch
+      protocol.reading_reply(record(id, reading))
     }
     :end => {
-      end(@batch_name.take() else fail Refusal.no_batch)
+      end(@batch.take() else fail Refusal.no_batch)
       "OK"
     }
   }
 }
 
-fn open(name: Name, recipe_name: Name, recipes: Recipes) -> Seconds? {
+fn open(name: Name, recipe_name: Name, recipes: Recipes) -> Opened {
   claim if succeeds { State.open(_, name, recipe_name, _) returned result }
 
   // Going back to a batch that has readings never drops an unsaved one, and a new batch has none.
-  claim (Unsaved.forget called) == (succeeds and result is none)
-  claim before Unsaved.forget(forgotten) { forgotten == name }
-
-  latest = database.change(rules.no_caller(), (state, _) => state.open(name, recipe_name, recipes))
-
-  // An earlier batch of this name may have left a reading, since its END can fail after it's saved,
-  // or still be under way. A batch with no readings isn't rewarming or holding, so this can't drop
-  // one that counts.
-  if latest is none { Unsaved.forget(name) }
-  latest
-}
-
-fn record(name: Name, reading: Reading) -> Answer {
-  // A reading is noted before its save is tried, and what's noted is saved with it.
-  claim before State.record_with_unsaved(_, batch, arrived, waiting) {
-    batch == name and arrived == reading and Unsaved.note(name, reading) returned waiting
+  claim (Unsaved.forget called) == (succeeds and result.latest is none)
+  claim if succeeds {
+    every Unsaved.forget(forgotten) returned _ { forgotten == result.id }
   }
 
-  claim before saved_state.Database.change { Unsaved.note(name, reading) called }
+  opened = database.change(rules.no_caller(), (state, _) => state.open(name, recipe_name, recipes))
+
+  // After `OK new`, a machine may start its clock afresh. A batch with no readings isn't rewarming
+  // or holding, so this can't drop one that counts.
+  if opened.latest is none { Unsaved.forget(opened.id) }
+  opened
+}
+
+fn record(id: BatchId, reading: Reading) -> Answer {
+  // A reading is noted before its save is tried, and what's noted is saved with it.
+  claim before State.record_with_unsaved(_, batch, arrived, waiting) {
+    batch == id and arrived == reading and Unsaved.note(id, reading) returned waiting
+  }
+
+  claim before saved_state.Database.change { Unsaved.note(id, reading) called }
 
   // It's let go only once it's on disk, or its batch is gone.
   claim before Unsaved.mark_saved(batch, saved) {
-    batch == name
-      and Unsaved.note(name, reading) returned saved
+    batch == id
+      and Unsaved.note(id, reading) returned saved
       and saved_state.Database.change returned _
   }
 
-  claim before Unsaved.forget(batch) { batch == name }
+  claim before Unsaved.forget(batch) { batch == id }
   claim (Unsaved.forget called) == (fails Refusal)
   claim if succeeds { Unsaved.mark_saved called }
 
@@ -162,31 +161,31 @@ fn record(name: Name, reading: Reading) -> Answer {
   claim if succeeds { saved_state.Database<State>.change<Answer> returned result }
   claim if succeeds { State.record_with_unsaved returned result }
 
-  extremes = Unsaved.note(name, reading)
+  extremes = Unsaved.note(id, reading)
   answer = database.change(
     rules.no_caller(),
-    (state, _) => state.record_with_unsaved(name, reading, extremes),
+    (state, _) => state.record_with_unsaved(id, reading, extremes),
   ) catch Refusal(refusal) {
-    Unsaved.forget(name)  // Another connection has ended the batch.
+    Unsaved.forget(id)  // Another connection has ended the batch.
     fail refusal
   }
 
-  Unsaved.mark_saved(name, extremes)
+  Unsaved.mark_saved(id, extremes)
   answer
 }
 
-fn end(name: Name) {
-  claim before State.end(_, ended) { ended == name }
-  claim if succeeds { State.end(_, name) called }
+fn end(id: BatchId) {
+  claim before State.end(_, ended) { ended == id }
+  claim if succeeds { State.end(_, id) called }
 
   // The unsaved reading goes with its batch, and stays if the batch may have stayed.
-  claim if succeeds { Unsaved.forget(name) called }
+  claim if succeeds { Unsaved.forget(id) called }
   claim before Unsaved.forget(forgotten) {
-    forgotten == name and saved_state.Database.change returned _
+    forgotten == id and saved_state.Database.change returned _
   }
 
-  database.change(rules.no_caller(), (state, _) => state.end(name))
-  Unsaved.forget(name)
+  database.change(rules.no_caller(), (state, _) => state.end(id))
+  Unsaved.forget(id)
 }
 
 // The listener calls this whenever a connection ends, unless handle_connection returned normally.

@@ -1,7 +1,7 @@
 // What's known of each batch's readings that have arrived but aren't known to be on disk. A failed
 // save closes the connection, so without this, reconnecting would clear an overshoot that it held,
 // or hide that the batch left its band.
-import ./name { Name }
+import ./name { BatchId }
 import ./progress { Reading }
 import ./recipe { Target }
 
@@ -22,49 +22,49 @@ pub fn Extremes.outside(self, target: Target) -> Reading? {
   none
 }
 
-pub type Readings { extremes: Map<Name, Extremes> = Map() }
+pub type Readings { extremes: Map<BatchId, Extremes> = Map() }
 
 pub fn Readings.new() -> Readings { Readings {} }
 
 // Returns the extremes of the batch's unsaved readings, counting this one.
-pub fn Readings.note(edit self, name: Name, reading: Reading) -> Extremes {
-  spec waiting = (old @extremes).get(name) else Extremes { coolest: reading, hottest: reading }
+pub fn Readings.note(edit self, id: BatchId, reading: Reading) -> Extremes {
+  spec waiting = (old @extremes).get(id) else Extremes { coolest: reading, hottest: reading }
   claim result.coolest == reading or result.coolest == waiting.coolest
   claim result.hottest == reading or result.hottest == waiting.hottest
   claim result.coolest.celsius <= reading.celsius <= result.hottest.celsius
   claim result.coolest.celsius <= waiting.coolest.celsius
   claim result.hottest.celsius >= waiting.hottest.celsius
-  claim @extremes.get(name) == result
-  claim every other: Name {
-    if other != name { @extremes.get(other) == (old @extremes).get(other) }
+  claim @extremes.get(id) == result
+  claim every other: BatchId {
+    if other != id { @extremes.get(other) == (old @extremes).get(other) }
   }
 
-  earlier = @extremes.get(name) else Extremes.of_one(reading)
+  earlier = @extremes.get(id) else Extremes.of_one(reading)
   extremes = Extremes {
     coolest: if earlier.coolest.celsius < reading.celsius { earlier.coolest } else { reading },
     hottest: if earlier.hottest.celsius > reading.celsius { earlier.hottest } else { reading },
   }
 
-  @extremes[name] = extremes
+  @extremes[id] = extremes
   extremes
 }
 
 // Another connection may have noted a cooler or a hotter reading meanwhile, and that one stays.
-pub fn Readings.mark_saved(edit self, name: Name, saved: Extremes) {
+pub fn Readings.mark_saved(edit self, id: BatchId, saved: Extremes) {
   claim every reading: Reading {
-    is_kept(@extremes.get(name), reading)
-      == (is_kept((old @extremes).get(name), reading) and not is_kept(saved, reading))
+    is_kept(@extremes.get(id), reading)
+      == (is_kept((old @extremes).get(id), reading) and not is_kept(saved, reading))
   }
 
-  claim every other: Name {
-    if other != name { @extremes.get(other) == (old @extremes).get(other) }
+  claim every other: BatchId {
+    if other != id { @extremes.get(other) == (old @extremes).get(other) }
   }
 
-  waiting = @extremes.get(name) else return
+  waiting = @extremes.get(id) else return
   match (saved.has(waiting.coolest), saved.has(waiting.hottest)) {
-    (true, true) => _ = @extremes.swap_remove(name)
-    (true, false) => @extremes[name] = Extremes.of_one(waiting.hottest)
-    (false, true) => @extremes[name] = Extremes.of_one(waiting.coolest)
+    (true, true) => _ = @extremes.swap_remove(id)
+    (true, false) => @extremes[id] = Extremes.of_one(waiting.hottest)
+    (false, true) => @extremes[id] = Extremes.of_one(waiting.coolest)
     (false, false) => {}
   }
 }
@@ -73,11 +73,11 @@ spec fn is_kept(kept: Extremes?, reading: Reading) -> Bool {
   kept?.coolest == reading or kept?.hottest == reading
 }
 
-pub fn Readings.forget(edit self, name: Name) {
-  claim not @extremes.has(name)
-  claim every other: Name {
-    if other != name { @extremes.get(other) == (old @extremes).get(other) }
+pub fn Readings.forget(edit self, id: BatchId) {
+  claim not @extremes.has(id)
+  claim every other: BatchId {
+    if other != id { @extremes.get(other) == (old @extremes).get(other) }
   }
 
-  _ = @extremes.swap_remove(name)
+  _ = @extremes.swap_remove(id)
 }
