@@ -17,6 +17,10 @@ fn Extremes.has(self, reading: Reading) -> Bool { reading == @coolest or reading
 
 // Returns one that's outside the band. The hottest comes first, since it may be an overshoot.
 pub fn Extremes.outside(self, target: Target) -> Reading? {
+  claim if result is some(stray) {
+    is_kept(self, stray) and not target.low <= stray.celsius <= target.high
+  }
+
   if @hottest.celsius > target.high { return @hottest }
   if @coolest.celsius < target.low { return @coolest }
   none
