@@ -3,7 +3,7 @@
 A TCP server that guides chocolate tempering machines through melting, cooling and rewarming. A
 machine names a batch and a recipe, and streams temperatures. Each one is answered with heat, cool
 or hold, the running segment, and whether the batch is in temper. Batches are saved on disk, so
-neither a reconnection nor a restart clears an overshoot.
+neither a reconnection nor a restart clears an overshoot that has been answered.
 
 ## Running it
 
@@ -59,16 +59,20 @@ time is a good choice. A temperature has at most four decimals.
 - **temper** is `in-temper`, `not-yet`, `lost-overshoot` or `lost-gap`. A loss sends the batch back
   to `melt`, and is reported until all three segments have been run again.
 
-An error is `ERR` and a word, and **closes the connection**. The words are `unknown-command`,
-`bad-arguments`, `too-long`, `unknown-recipe`, `wrong-recipe` (the batch began with another),
-`no-batch`, `too-many-batches` (100,000 haven't been ended), `busy` and `not-saved` (the disk failed).
+An error is `ERR` and a word, and **closes the connection**, so any requests that were sent behind it
+are ignored. The words are `unknown-command`, `bad-arguments`, `too-long`, `unknown-recipe`,
+`wrong-recipe` (the batch began with another), `no-batch`, `too-many-batches` (100,000 haven't been
+ended), `busy` and `not-saved` (the disk failed).
 
 ### Missing and late readings
 - Readings more than `max_gap_seconds` apart leave a **gap**. While melting or cooling, a gap starts
   the holding time again. From rewarming on it loses the temper, since it could hide an overshoot.
 - After reconnecting, send `BATCH` again, and then **every reading after T, in order**. Gaps go by
-  timestamps, so a machine that does this loses nothing to an outage. One that doesn't could leave
-  out an overshoot that the server never got to save.
+  timestamps, so an outage then leaves none. A machine that doesn't do this could leave out an
+  overshoot that the server never got to save.
+- Readings that are still waiting on the old connection count too, when their turn comes, and the
+  second copy of a reading is late. To keep the two connections from overlapping, wait for each reply
+  before you send the next reading.
 - A **late** reading can count against a batch, but never for it. It overshoots if it's over the
   limit, and restarts the holding time if it's outside the band. If it's more than
   `max_gap_seconds` before the latest, it's a gap.
@@ -97,6 +101,8 @@ An error is `ERR` and a word, and **closes the connection**. The words are `unkn
 - Only `READ` moves a batch and only `END` removes one. Each acts on the batch that its connection
   opened last, and on no other, not even a later one of the same name. So neither `BATCH` nor a
   dropped connection clears a saved overshoot.
+- Each line that's read from a connection is handled, and the server goes on reading until a request
+  fails or no more can be read, even if it can't send the replies.
 - Naming a saved batch again changes nothing about it, and gives its latest time. The check of a
   `BATCH` passes just when the recipe is the batch's own, or a new batch has a known recipe and a
   free place.
@@ -116,6 +122,7 @@ and `clear`.
 - That a valid request gets as far as the store, and is answered.
 - Wording and sending the replies, closing a connection after an error, the time limits, the longest
   line and `ERR busy`.
+- That what a machine sent before it hung up can still be read.
 - Keeping an overshoot through restarts, crashes, power failures and a failing disk.
 - Connections that act on one batch at the same time.
 
