@@ -4,12 +4,14 @@ import server/scenarios {
   close, kill, power_loss, send_sigterm, set_disk_fault, start, wait, write_bytes,
 }
 import ./model
-import ./samples { dark_json }
+import ./samples { dark_json, long_dark_json }
 
 with scenarios
 
-fn with_server(scenario: fn()) {
-  recipes = "\{\"dark\": {dark_json}, \"milk\": {dark_json}}"
+fn with_server(scenario: fn()) { with_recipe(dark_json, scenario) }
+
+fn with_recipe(recipe_json: Str, scenario: fn()) {
+  recipes = "\{\"dark\": {recipe_json}, \"milk\": {recipe_json}}"
   scenarios.run(
     main,
     settings: ["--listen", "127.0.0.1:8090", "--recipes", "recipes.json"],
@@ -426,6 +428,79 @@ test "the time that a line spends waiting for its turn doesn't count against its
     wait(50s)
     _ = write_bytes("machine", "", 1s)
     expect send("machine", " 31.5") == "OK hold rewarm in-temper"
+  })
+}
+
+// Sends a reading every 10 seconds from `first` to `last`. Each has to get the same reply.
+fn send_range(connection: Str, first: Int, last: Int, celsius: Str, reply: Str) {
+  for at in first..=last by 10 { expect send(connection, "READ {at} {celsius}") == reply }
+}
+
+// Connection A takes batch x through the long recipe. Its last reading is at 500.
+fn with_tempered_batch(scenario: fn()) {
+  with_recipe(long_dark_json, () => {
+    expect send("A", "BATCH x dark") == "OK new"
+    send_range("A", 0, 290, "46", "OK hold melt not-yet")
+    expect send("A", "READ 300 46") == "OK cool cool not-yet"
+    send_range("A", 310, 420, "27.5", "OK hold cool not-yet")
+    expect send("A", "READ 430 27.5") == "OK heat rewarm not-yet"
+    send_range("A", 440, 490, "31.5", "OK hold rewarm not-yet")
+    expect send("A", "READ 500 31.5") == "OK hold rewarm in-temper"
+    scenario()
+  })
+}
+
+test "a copy that was held up on the old connection isn't a gap, but a jump back on the new is" {
+  with_tempered_batch(() => {
+    expect send("B", "BATCH x dark") == "OK resumed 500"
+    send_range("B", 510, 570, "31.5", "OK hold rewarm in-temper")
+    expect send("A", "READ 510 31.5") == "OK hold rewarm in-temper late"
+    expect send("B", "READ 580 31.5") == "OK hold rewarm in-temper"
+    expect send("B", "READ 549 31.5") == "OK heat melt lost-gap late"
+  })
+}
+
+test "copies that follow the old connection's backlog aren't a gap" {
+  with_tempered_batch(() => {
+    expect send("B", "BATCH x dark") == "OK resumed 500"
+    send_range("A", 510, 570, "31.5", "OK hold rewarm in-temper")
+    send_range("B", 510, 570, "31.5", "OK hold rewarm in-temper late")
+    expect send("B", "READ 600 31.5") == "OK hold rewarm in-temper"
+    expect send("A", "READ 630 31.5") == "OK hold rewarm in-temper"
+  })
+}
+
+test "an overshoot that was held up on the old connection counts, however late" {
+  with_tempered_batch(() => {
+    expect send("B", "BATCH x dark") == "OK resumed 500"
+    send_range("B", 510, 570, "31.5", "OK hold rewarm in-temper")
+    expect send("A", "READ 505 34") == "OK heat melt lost-overshoot late"
+    expect send("B", "READ 580 31.5") == "OK heat melt lost-overshoot"
+  })
+}
+
+test "a clock that jumps back from the time that BATCH gave leaves a gap" {
+  with_tempered_batch(() => {
+    kill()
+    start([])
+    expect send("B", "BATCH x dark") == "OK resumed 500"
+    expect send("B", "READ 470 31.5") == "OK hold rewarm in-temper late"
+    expect send("B", "READ 469.999 31.5") == "OK heat melt lost-gap late"
+  })
+}
+
+test "a reading that was held up restarts the holding time just if it's outside the band" {
+  (celsius, late_reply, next_reply) = each(
+    (46, "OK hold melt not-yet late", "OK cool cool not-yet"),
+    (44, "OK heat melt not-yet late", "OK hold melt not-yet"),
+  )
+  with_recipe(long_dark_json, () => {
+    expect send("A", "BATCH x dark") == "OK new"
+    send_range("A", 0, 200, "46", "OK hold melt not-yet")
+    expect send("B", "BATCH x dark") == "OK resumed 200"
+    send_range("B", 210, 290, "46", "OK hold melt not-yet")
+    expect send("A", "READ 210 {celsius}") == late_reply
+    expect send("B", "READ 300 46") == next_reply
   })
 }
 

@@ -1,4 +1,4 @@
-// The recipe that the tests share.
+// The recipes that the tests share.
 import json
 import ./recipe { Recipe }
 
@@ -9,6 +9,16 @@ pub const dark_json = """
     "rewarm": \{ "low": 31, "high": 32, "hold_seconds": 10 },
     "limit": 33,
     "max_gap_seconds": 15
+  }
+  """
+
+// Dark chocolate with its real holding times, and the default gap of 30 seconds.
+pub const long_dark_json = """
+  \{
+    "melt": \{ "low": 45, "high": 50, "hold_seconds": 300 },
+    "cool": \{ "low": 27, "high": 28, "hold_seconds": 120 },
+    "rewarm": \{ "low": 31, "high": 32, "hold_seconds": 60 },
+    "limit": 33
   }
   """
 
