@@ -517,6 +517,9 @@ table Pause | seconds: Int {
   far_back  | -16
 }
 
+// What a pause is measured from: the batch's latest time, or the highest that the connection knows.
+type Since = latest | known
+
 table Heat   | celsius: Int {
   cold       | 20
   cooled     | 28
@@ -529,8 +532,8 @@ table Heat   | celsius: Int {
 
 type Step =
   | batch(Machine, BatchName, RecipeName)
-  | read(Machine, Pause, Heat)
-  | read_unsaved(Machine, Heat)
+  | read(Machine, Pause, Since, Heat)
+  | read_unsaved(Machine, Pause, Since, Heat)
   | hold_band(Machine)
   | end(Machine)
   | reconnect(Machine)
@@ -556,9 +559,15 @@ fn compare_reading(
   machine: Machine,
   pause: Pause,
   celsius: Int,
+  since: Since = :latest,
   is_disk_full: Bool = false,
 ) {
-  at = max((plain.batch_of(machine.name)?.latest() else 0) + pause.seconds, 0)
+  previous = match since {
+    :latest => plain.batch_of(machine.name)?.latest()
+    :known => plain.known_to(machine.name)
+  }
+
+  at = max((previous else 0) + pause.seconds, 0)
   expected = plain.read(machine.name, model.Reading { at, celsius }, is_disk_full)
   compare(edit plain, machine, "READ {at} {celsius}", expected)
 }
@@ -578,10 +587,11 @@ fn take_step(edit plain: model.Server, step: Step) {
 
   match step {
     :batch(machine, name, recipe) => compare_batch(edit plain, machine, name.name, recipe.name)
-    :read(machine, pause, heat) => compare_reading(edit plain, machine, pause, heat.celsius)
-    :read_unsaved(machine, heat) => {
+    :read(machine, pause, since, heat) =>
+      compare_reading(edit plain, machine, pause, heat.celsius, since)
+    :read_unsaved(machine, pause, since, heat) => {
       set_disk_fault(:full, optional: true)
-      compare_reading(edit plain, machine, :usual, heat.celsius, is_disk_full: true)
+      compare_reading(edit plain, machine, pause, heat.celsius, since, is_disk_full: true)
       set_disk_fault(:ok)
     }
     :hold_band(machine) => hold_band(edit plain, machine)
@@ -611,9 +621,50 @@ test "the server agrees with a plain model" (segments_run: SegmentCount, steps: 
     for step in steps { take_step(edit plain, step) }
 
     // This shows whatever the last steps did to the batches.
-    for machine in Machine.all { take_step(edit plain, :read(machine, :usual, :working)) }
+    for machine in Machine.all {
+      take_step(edit plain, :read(machine, :usual, :latest, :working))
+    }
   })
 }
+
+// Names batch b, and returns the time that the connection is told.
+fn resume(connection: Str) -> Int {
+  reply = send(connection, "BATCH b dark")
+  reply.trim_prefix("OK resumed ").to_int() else panic("BATCH got {reply}")
+}
+
+type Delivery = one | three | not_saved | reconnect
+type Deliveries = List<(Machine, Delivery)> where it.size <= 16
+
+// Both connections carry the same readings, each in order from the time that it was told. Every
+// other one is below the band, so that it's kept if it can't be saved. This doesn't ask the model.
+test "a good batch stays in temper, however its connections overlap" (deliveries: Deliveries) {
+  with_server(() => {
+    temper("first")
+    var times = Machine.all.map(machine => resume(machine.name))
+    for (machine, delivery) in deliveries {
+      edit at = times[Int(machine)]
+      match delivery {
+        :one | :three => for _ in 0..(if delivery is :one { 1 } else { 3 }) {
+          at += 10
+          expect send(machine.name, steady_reading(at)).contains(" rewarm in-temper")
+        }
+        :not_saved => {
+          set_disk_fault(:full, optional: true)
+          expect send(machine.name, steady_reading(at + 10)) == "ERR not-saved"
+          set_disk_fault(:ok)
+          at = resume(machine.name)
+        }
+        :reconnect => {
+          close(machine.name)
+          at = resume(machine.name)
+        }
+      }
+    }
+  })
+}
+
+fn steady_reading(at: Int) -> Text { "READ {at} {if at % 20 == 0 { 31 } else { 30 }}" }
 
 // Readings that are sent together, and how long the machine waits before it goes on.
 data Burst { heats: Heats, pause_ms: PauseMs }

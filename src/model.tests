@@ -13,22 +13,31 @@ const max_gap = 15
 
 pub data Reading { at: Int, celsius: Int }
 
+// `has_jumped_back` says whether it was too long before a time that its connection knew of.
+pub data Sent { reading: Reading, has_jumped_back: Bool }
+
 pub data Batch {
   recipe: Text,
   segment: Int = 0,
   temper: Text = "not-yet",
   times: List<Int> = [],  // of all its readings
   stay: List<Int> = [],   // the times that count toward the running segment's hold
-  unsaved: List<Reading> = [],
+  unsaved: List<Sent> = [],
 }
 
 pub fn Batch.latest(self) -> Int? { @times.max() }
 
 pub fn Batch.band_low(self) -> Int { segments[@segment].1 }
 
-fn Batch.read(edit self, reading: Reading) -> Text {
+fn Batch.read(edit self, sent: Sent) -> Text {
+  reading = sent.reading
   is_late = @times.any(at => at >= reading.at)
-  is_gap = @latest() is some(at) and (reading.at - at).abs() > max_gap
+  is_gap = if is_late {
+    sent.has_jumped_back
+  } else {
+    @latest() is some(at) and reading.at - at > max_gap
+  }
+
   @times.push(reading.at)
 
   (name, low, high, hold) = segments[@segment]
@@ -55,18 +64,29 @@ fn steering(segment: Int, celsius: Int) -> Text {
   "{action} {name}"
 }
 
-// `named` has the batch that each connection named last, which is `ended` once that batch is.
-pub data Server { batches: Map<Text, Batch> = Map(), named: Map<Text, Text> = Map() }
+pub data Server {
+  batches: Map<Text, Batch> = Map(),
+  named: Map<Text, Text> = Map(),  // each connection's last batch, which is `ended` once that is
+  // the time that it was told then, and those it has sent since
+  known: Map<Text, List<Int>> = Map(),
+}
 
 const ended = ""  // No batch can have this name.
 
 pub fn Server.batch_of(self, connection: Str) -> Batch? { @batches.get(try @named.get(connection)) }
 
+pub fn Server.known_to(self, connection: Str) -> Int? { (try @known.get(connection)).max() }
+
 pub fn Server.batch(edit self, connection: Str, name: Str, recipe: Str) -> Text {
   edit batch = @batches.get_or_insert(name, Batch { recipe })
   if batch.recipe != recipe { return "ERR wrong-recipe" }
   @named[connection] = name
-  if batch.latest() is some(at) { return "OK resumed {at}" }
+  if batch.latest() is some(at) {
+    @known[connection] = [at]
+    return "OK resumed {at}"
+  }
+
+  @known[connection] = []
   batch.unsaved.clear()
   "OK new"
 }
@@ -74,16 +94,19 @@ pub fn Server.batch(edit self, connection: Str, name: Str, recipe: Str) -> Text 
 pub fn Server.read(edit self, connection: Str, reading: Reading, is_disk_full: Bool) -> Text {
   name = @named.get(connection) else return "ERR no-batch"
   edit batch = @batches.get(name) else return "ERR no-batch"
-  batch.unsaved.push(reading)
+  edit known = @known.get(connection) else panic("the connection has named a batch")
+  sent = Sent { reading, has_jumped_back: known.any(at => at - reading.at > max_gap) }
+  known.push(reading.at)
+  batch.unsaved.push(sent)
   if is_disk_full { return "ERR not-saved" }
 
   (_, low, high, _) = segments[batch.segment]
-  above = batch.unsaved.filter(r => r.celsius > high).sorted_by(r => r.celsius)
-  below = batch.unsaved.filter(r => r.celsius < low).sorted_by(r => -r.celsius)
-  worst = (below + above).last() else reading
+  above = batch.unsaved.filter(s => s.reading.celsius > high).sorted_by(s => s.reading.celsius)
+  below = batch.unsaved.filter(s => s.reading.celsius < low).sorted_by(s => -s.reading.celsius)
+  worst = (below + above).last() else sent
   batch.unsaved.clear()
-  if worst != reading { _ = batch.read(worst) }
-  batch.read(reading)
+  if worst != sent { _ = batch.read(worst) }
+  batch.read(sent)
 }
 
 pub fn Server.end(edit self, connection: Str) -> Text {
