@@ -67,15 +67,22 @@ ended), `busy` and `not-saved` (the disk failed).
 ### Missing and late readings
 - Readings more than `max_gap_seconds` apart leave a **gap**. While melting or cooling, a gap starts
   the holding time again. From rewarming on it loses the temper, since it could hide an overshoot.
-- After reconnecting, send `BATCH` again, and then **every reading after T, in order**. Gaps go by
-  timestamps, so an outage then leaves none. A machine that doesn't do this could leave out an
-  overshoot that the server never got to save.
-- Readings that are still waiting on the old connection count too, when their turn comes, and the
-  second copy of a reading is late. To keep the two connections from overlapping, wait for each reply
-  before you send the next reading.
-- A **late** reading can count against a batch, but never for it. It overshoots if it's over the
-  limit, and restarts the holding time if it's outside the band. If it's more than
-  `max_gap_seconds` before the latest, it's a gap.
+- **A machine must send again each reading that got no `OK`.** After reconnecting, send `BATCH`
+  again, and then those readings and every other after T, in order. Gaps go by timestamps, so an
+  outage then leaves none. A machine that doesn't do this could leave out an overshoot that the
+  server never got to save.
+- Wait for each reply before you send the next reading. Otherwise one that has to be sent again may
+  be so far before T that it's a gap.
+- A reading is **late** if its time isn't after the batch's latest, from any connection. Readings
+  that are still waiting on an old connection count too, when their turn comes, so the second copy
+  of a reading is late.
+- A late reading is a gap only if it's more than `max_gap_seconds` before the highest time that its
+  own connection knows of. That's the T that its last `BATCH` was told, or any higher time that it
+  has sent since. After `OK new`, a connection knows of no time until it sends one.
+- A late reading can count against a batch, but never for it. It overshoots if it's over the limit,
+  and restarts the holding time if it's outside the band. It's judged by the segment that's running
+  when it arrives, so **a very old copy can still count against a good batch**. One from melting
+  that arrives during rewarming is an overshoot.
 - If every reading is `late`, the machine's clock has jumped. Send `END`, and start the batch again.
 
 ## What's proved
@@ -88,6 +95,9 @@ ended), `busy` and `not-saved` (the disk failed).
   is in temper or is lost again.
 - A segment ends as soon as a new reading completes its holding time, and a late one never ends it.
   A batch stays in temper until an overshoot or a gap.
+- A late reading never puts a batch in temper or clears a loss. It's a gap just when it's more than
+  the allowed gap before the highest time that its own connection knew of. One that's in the band,
+  and isn't before that time, changes nothing.
 - The action, segment and temper that are worked out for a reply match the batch's new state, and
   the action steers toward that segment's band. A reading is late just when its time isn't after
   the latest.
@@ -101,6 +111,8 @@ ended), `busy` and `not-saved` (the disk failed).
 - Only `READ` moves a batch and only `END` removes one. Each acts on the batch that its connection
   opened last, and on no other, not even a later one of the same name. So neither `BATCH` nor a
   dropped connection clears a saved overshoot.
+- Each reading carries the highest time that its connection knew of: what its last `BATCH` was told,
+  or any higher time that it had sent since.
 - Each line that's read from a connection is handled, and the server goes on reading until a request
   fails or no more can be read, even if it can't send the replies.
 - Naming a saved batch again changes nothing about it, and gives its latest time. The check of a

@@ -504,6 +504,51 @@ test "a reading that was held up restarts the holding time just if it's outside 
   })
 }
 
+test "after OK new a connection knows of no time until it sends one, whatever it knew before" {
+  with_server(() => {
+    expect send("behind", "BATCH a dark\nREAD 900 22") == "OK new\nOK heat melt not-yet"
+    expect send("behind", "BATCH b dark") == "OK new"
+    temper("ahead")
+    expect send("behind", "READ 20 31.5") == "OK hold rewarm in-temper late"
+    expect send("behind", "READ 5 31.5") == "OK hold rewarm in-temper late"
+    expect send("behind", "READ 4.999 31.5") == "OK heat melt lost-gap late"
+  })
+}
+
+test "a connection that names its batch again knows of the time that it's told" {
+  with_tempered_batch(() => {
+    expect send("B", "BATCH x dark") == "OK resumed 500"
+    send_range("B", 510, 570, "31.5", "OK hold rewarm in-temper")
+    expect send("A", "BATCH x dark\nREAD 510 31.5") == "OK resumed 570\nOK heat melt lost-gap late"
+  })
+}
+
+test "an unsaved reading goes by what its own connection knew, and not the one that saves it" {
+  (failing, saving, reply) =
+    each(("A", "B", "OK hold rewarm in-temper"), ("B", "A", "OK heat melt lost-gap"))
+  with_tempered_batch(() => {
+    expect send("B", "BATCH x dark") == "OK resumed 500"
+    send_range("B", 510, 570, "31.5", "OK hold rewarm in-temper")
+    set_disk_fault(:full)
+    expect send(failing, "READ 510 30") == "ERR not-saved"
+    set_disk_fault(:ok)
+    expect send(saving, "READ 580 31.5") == reply
+  })
+}
+
+test "two connections that send the same backlog at once keep the temper" {
+  with_server(() => {
+    temper("old")
+    expect send("new", "BATCH b dark") == "OK resumed 80"
+    backlog = [90, 100, 110, 120].map(steady_reading).join("\n")
+    simulate(only: [], () => {
+      _ = tasks.all(() => send("old", backlog), () => send("new", backlog))
+    })
+
+    expect send("last", "BATCH b dark\nREAD 130 31.5") == "OK resumed 120\nOK hold rewarm in-temper"
+  })
+}
+
 type Machine = first | second
 type BatchName = a | b
 type RecipeName = dark | milk

@@ -5,8 +5,9 @@ must not panic
 import bytes { Bytes }
 import ./recipe { Celsius, Recipe, Seconds, Segment, Target }
 
-// `at` is by the machine's clock, which may count from any moment.
-pub data Reading { at: Seconds, celsius: Celsius }
+// `at` is by the machine's clock, which may count from any moment. `known` is the highest time that
+// the reading's own connection knew of when it arrived.
+pub data Reading { at: Seconds, celsius: Celsius, known: Seconds? }
 
 // A loss is reported until the batch is in temper again.
 pub table Temper | word: Str {
@@ -41,15 +42,21 @@ pub fn Progress.is_late(self, reading: Reading) -> Bool {
   @latest is some(latest) and reading.at <= latest
 }
 
-// A clock that jumps back leaves a gap too, since it hides how much time has passed.
+// A clock that jumps back leaves a gap too, since it hides how much time has passed. That goes by
+// the reading's own connection, which may just have fallen behind another.
 fn Progress.is_after_gap(self, recipe: Recipe, reading: Reading) -> Bool {
-  latest = @latest else return false
-  reading.at - latest > recipe.max_gap_seconds or latest - reading.at > recipe.max_gap_seconds
+  if @is_late(reading) {
+    reading.known is some(known) and known - reading.at > recipe.max_gap_seconds
+  } else {
+    @latest is some(latest) and reading.at - latest > recipe.max_gap_seconds
+  }
 }
 
 pub fn Progress.after(self, recipe: Recipe, reading: Reading) -> Progress {
   spec is_new = not (@latest is some(at) and reading.at <= at)
-  spec has_gap = @latest is some(at) and (reading.at - at).abs() > recipe.max_gap_seconds
+  spec has_jumped_ahead = @latest is some(at) and reading.at - at > recipe.max_gap_seconds
+  spec has_jumped_back = reading.known is some(at) and at - reading.at > recipe.max_gap_seconds
+  spec has_gap = has_jumped_ahead or (not is_new and has_jumped_back)
   spec is_overshoot = @segment is :rewarm and reading.celsius > recipe.limit
   spec is_lost = is_overshoot or (@segment is :rewarm and has_gap)
 
@@ -87,6 +94,15 @@ pub fn Progress.after(self, recipe: Recipe, reading: Reading) -> Progress {
 
   // Chocolate that's over the limit is never called in temper.
   claim if result.temper is :in_temper { reading.celsius <= recipe.limit }
+
+  // A late reading either loses the temper or leaves the segment and the temper as they were.
+  claim if not is_new {
+    (result.segment == @segment and result.temper == @temper)
+      or (result.segment is :melt and result.temper is :lost_overshoot | :lost_gap)
+  }
+
+  // One that's in the band, and in order on its own connection, does no harm however late it is.
+  claim if not is_new and is_in_band and (reading.known else 0) <= reading.at { result == self }
 
   is_late = @is_late(reading)
   latest: Seconds? = if is_late { @latest } else { reading.at }

@@ -6,7 +6,7 @@ const melted = "0:46 10:46 20:46 30:46"
 const cooled = "{melted} 40:27.5 50:27.5 60:27.5"
 const tempered = "{cooled} 70:31.5 80:31.5"
 
-// Returns the segment and the temper after readings that are written as "seconds:degrees".
+// Returns the segment and the temper after one connection's readings, written as "seconds:degrees".
 fn outcome(readings: Str) -> Text {
   var progress = Progress.new()
   for word in readings.words() {
@@ -14,6 +14,7 @@ fn outcome(readings: Str) -> Text {
     progress = progress.after(dark(), Reading {
       at: recipe.parse_seconds(at) else panic("bad time in {word}"),
       celsius: Celsius.read(celsius else "") else panic("bad temperature in {word}"),
+      known: progress.latest,
     })
   }
 

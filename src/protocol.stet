@@ -1,17 +1,16 @@
 // The wording of the requests and replies. README.md describes it for those who build machines.
 import ./name { Name }
-import ./progress { Reading }
 import ./recipe { Celsius, Seconds }
 import ./refusal { Refusal }
 import ./state { Answer }
 
-pub type Request = batch(name: Name, recipe_name: Name) | read(Reading) | end
+pub type Request = batch(name: Name, recipe_name: Name) | read(at: Seconds, celsius: Celsius) | end
 
 pub fn parse(line: [u8]) -> Request {
   text = line.utf8() else fail Refusal.unknown_command
   match text.words().list() {
     ["BATCH", name, recipe_name] => :batch(parse_name(name), parse_name(recipe_name))
-    ["READ", at, celsius] => :read(parse_reading(at, celsius) else fail Refusal.bad_arguments)
+    ["READ", at, celsius] => parse_read(at, celsius) else fail Refusal.bad_arguments
     ["END"] => :end
     ["BATCH" | "READ" | "END", ..] => fail Refusal.bad_arguments
     else => fail Refusal.unknown_command
@@ -20,8 +19,8 @@ pub fn parse(line: [u8]) -> Request {
 
 fn parse_name(word: Str) -> Name { Name.of(word) else fail Refusal.bad_arguments }
 
-fn parse_reading(at: Str, celsius: Str) -> Reading? {
-  Reading { at: try recipe.parse_seconds(at), celsius: try Celsius.read(celsius) }
+fn parse_read(at: Str, celsius: Str) -> Request? {
+  :read(try recipe.parse_seconds(at), try Celsius.read(celsius))
 }
 
 // `latest` tells a machine that has reconnected where to carry on from.

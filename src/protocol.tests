@@ -11,9 +11,8 @@ test "a name may have any printable ASCII character, and no other" {
 }
 
 test "READ takes a time and a temperature" {
-  expect parse("READ 1800000000.25 31.0625")
-    == :read(Reading { at: 1800000000.25, celsius: 31.0625 })
-  expect parse("READ 0 -4") == :read(Reading { at: 0, celsius: -4 })
+  expect parse("READ 1800000000.25 31.0625") == :read(1800000000.25, 31.0625)
+  expect parse("READ 0 -4") == :read(0, -4)
   expect parse(each("READ", "READ 1", "READ 1 2 3")) fails :bad_arguments
   expect parse(
     "READ {each("-1", "noon", "1.0001", "99999999999999999999")} 31"

@@ -8,7 +8,7 @@ test "a batch keeps the recipe that it started with, whatever happens to the fil
   hotter = Recipe { ..dark(), melt: recipe.Target { low: 55, high: 58, hold_seconds: 1 } }
   expect state.open("b", "dark", Map.of_pairs([("dark", hotter)])).latest is none
   expect state.open("b", "dark", Map()).latest is none
-  expect state.record("b", Reading { at: 0, celsius: 46 }).action == :hold
+  expect state.record("b", Reading { at: 0, celsius: 46, known: none }).action == :hold
 }
 
 // A batch that has had these temperatures, 10 seconds apart.
@@ -16,7 +16,7 @@ fn batch_after(temperatures: [recipe.Celsius]) -> Batch {
   var progress = Progress.new()
   for index, celsius in temperatures {
     at = recipe.parse_seconds("{index * 10}") else panic("a time is never negative")
-    progress = progress.after(dark(), Reading { at, celsius })
+    progress = progress.after(dark(), Reading { at, celsius, known: progress.latest })
   }
 
   Batch { recipe_name: "dark", recipe: dark(), progress, serial: 1 }

@@ -8,7 +8,7 @@ import server/saved_state
 import ./name { BatchId, Name }
 import ./progress { Reading }
 import ./protocol
-import ./recipe { Recipes }
+import ./recipe { Recipes, Seconds }
 import ./refusal { Refusal }
 import ./state { Answer, Opened, State, database }
 import ./unsaved { Unsaved }
@@ -23,8 +23,9 @@ pub const options: listener.Options = listener.Options {
   files_per_connection: 0,
 }
 
-// All that a connection remembers is which batch its readings are for.
-type Session { batch: BatchId? = none }
+// A connection remembers which batch its readings are for, and the highest time that it knows of:
+// the one that its last BATCH was told, or any higher one that it has sent since.
+type Session { batch: BatchId? = none, known: Seconds? = none }
 
 // Any error closes the connection. After a refused BATCH, the readings that follow would go to the
 // wrong batch, and after an unknown command, the client may be speaking another protocol.
@@ -85,7 +86,9 @@ fn Session.respond(edit self, line: [u8], recipes: Recipes) -> Text {
   }
 
   claim before record(id, reading) {
-    old @batch == id and protocol.parse(line) returned :read(reading)
+    old @batch == id
+      and reading.known == old @known
+      and protocol.parse(line) returned :read(reading.at, reading.celsius)
   }
 
   claim before end(id) { old @batch == id and protocol.parse(line) returned :end }
@@ -95,8 +98,10 @@ fn Session.respond(edit self, line: [u8], recipes: Recipes) -> Text {
       match request {
         :batch(_, _) => last open returned opened
           and @batch == opened.id
+          and @known == opened.latest
           and result == protocol.batch_reply(opened.latest)
-        :read(_) => @batch == old @batch
+        :read(at, _) => @batch == old @batch
+          and @known == (if old @known is some(known) and known > at { known } else { at })
           and last record returned answer
           and result == protocol.reading_reply(answer)
         :end => @batch is none and end returned _
@@ -108,10 +113,13 @@ fn Session.respond(edit self, line: [u8], recipes: Recipes) -> Text {
     :batch(name, recipe_name) => {
       opened = open(name, recipe_name, recipes)
       @batch = opened.id
+      @known = opened.latest
       protocol.batch_reply(opened.latest)
     }
-    :read(reading) => {
+    :read(at, celsius) => {
       id = @batch else fail Refusal.no_batch
+      reading = Reading { at, celsius, known: @known }
+      @known = max(at, @known else at)
       protocol.reading_reply(record(id, reading))
     }
     :end => {
