@@ -549,6 +549,34 @@ test "two connections that send the same backlog at once keep the temper" {
   })
 }
 
+test "an overshoot with many decimals counts" {
+  with_tempered_batch(() => {
+    expect send("A", "READ 510 33.300000000000004") == "OK heat melt lost-overshoot"
+    expect send("B", "BATCH x dark") == "OK resumed 510"
+    expect send("B", "READ 520 31.5") == "OK heat melt lost-overshoot"
+  })
+}
+
+test "the band and the limit go by the rounded temperature" {
+  with_tempered_batch(() => {
+    expect send("A", "READ 510 30.99995") == "OK hold rewarm in-temper"
+    expect send("A", "READ 520 30.999949") == "OK heat rewarm in-temper"
+    expect send("A", "READ 530 33.00004999") == "OK cool rewarm in-temper"
+    expect send("A", "READ 540 33.00005") == "OK heat melt lost-overshoot"
+  })
+}
+
+test "lateness, and the time that BATCH gives, go by the rounded time" {
+  with_recipe(long_dark_json, () => {
+    expect send("A", "BATCH x dark") == "OK new"
+    expect send("A", "READ 1800000000.1234567 22") == "OK heat melt not-yet"
+    expect send("B", "BATCH x dark") == "OK resumed 1800000000.123"
+    expect send("B", "READ 1800000000.1234 22") == "OK heat melt not-yet late"
+    expect send("B", "READ 1800000000.1235 22") == "OK heat melt not-yet"
+    expect send("B", "READ 1800000001 22.00001x") == "ERR bad-arguments"
+  })
+}
+
 type Machine = first | second
 type BatchName = a | b
 type RecipeName = dark | milk
