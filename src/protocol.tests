@@ -1,3 +1,6 @@
+import big { Integer }
+import ./recipe { Thousandths }
+
 test "BATCH takes two names" {
   expect parse("BATCH b-1 dark") == :batch("b-1", "dark")
   expect parse("BATCH {"b".repeat(64)} dark") is :batch(_, _)
@@ -23,6 +26,56 @@ test "a temperature is never rounded, since that could hide an overshoot" {
   expect parse(
     "READ 1 {each("33.00001", "NaN", "inf", "99999999999999999999")}"
   ) fails :bad_arguments
+}
+
+// These digits make halves, near halves and long carries likely.
+table Digit | text: Str {
+  zero      | "0"
+  one       | "1"
+  four      | "4"
+  five      | "5"
+  nine      | "9"
+}
+
+type Whole = List<Digit> where 1 <= it.size <= 18
+type Fraction = List<Digit> where it.size <= 200
+type Exponent = Int where -25 <= it <= 25
+data Number { is_negative: Bool, whole: Whole, fraction: Fraction, exponent: Exponent? }
+
+fn spelled(digits: [Digit]) -> Text { digits.map(digit => digit.text).join("") }
+
+fn Number.text(self) -> Text {
+  sign = if @is_negative { "-" } else { "" }
+  exponent = @exponent.map(power => "e{power}") else ""
+  "{sign}{spelled(@whole)}.{spelled(@fraction)}{exponent}"
+}
+
+// Returns the nearest count of 10^-places, by exact division, or none if that's too large.
+fn Number.nearest(self, places: Size) -> Int? {
+  size = Integer.parse_decimal(spelled(@whole + @fraction)) else panic("they're all digits")
+  power = (@exponent else 0) + places - @fraction.size
+  ten = Integer.from_int(10)
+  scaled = (if @is_negative { size.neg() } else { size }).mul(ten.pow(max(power, 0)))
+  rounded = scaled.div_rounded(ten.pow(max(-power, 0)), :half_up) else panic("it isn't 0")
+  rounded.to_int()
+}
+
+test "any temperature is rounded to the nearest, unless it's too large" (number: Number) {
+  line = "READ 1 {number.text()}"
+  if number.nearest(4) is some(units) {
+    expect parse(line) == :read(1, Celsius.units(units))
+  } else {
+    expect parse(line) fails :bad_arguments
+  }
+}
+
+test "any time is rounded to the nearest, unless that's too large or below 0" (number: Number) {
+  line = "READ {number.text()} 31"
+  if number.nearest(3) is some(units) and units >= 0 {
+    expect parse(line) == :read(Thousandths.units(units), 31)
+  } else {
+    expect parse(line) fails :bad_arguments
+  }
 }
 
 test "END takes nothing" {
