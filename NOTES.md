@@ -5,6 +5,8 @@
   such reading again, but one that's more than the allowed gap before T is a gap. So a machine that
   sends far ahead of its replies can spoil a good batch that way, if the readings were saved and only
   the replies were lost. We keep both rules, and README.md advises waiting for each reply.
+- **Is a time such as -0.0004 below 0?** We go by the rounded value, as every other rule does, so it's
+  taken as 0. From -0.0005 down, it's refused.
 
 ## Rules that must always hold
 1. My batch is never called in temper until it has been melted, cooled and rewarmed, in that order.

@@ -49,9 +49,13 @@ Each request is one line, and gets one line back.
 | `READ time celsius` | `OK action segment temper`, and then ` late` if the time isn't after the latest |
 | `END` | `OK`. The batch is forgotten, and its name is free |
 
-A name is 1 to 64 printable ASCII characters, with no spaces. A time is in seconds, from 0 up, with
-at most three decimals. It's by the machine's clock, which mustn't restart during a batch, so Unix
-time is a good choice. A temperature has at most four decimals.
+A name is 1 to 64 printable ASCII characters, with no spaces. A time is in seconds, from 0 up. It's
+by the machine's clock, which mustn't restart during a batch, so Unix time is a good choice.
+
+A `READ` may have as many decimals as fit in the line's 256 bytes. A time is rounded to three and a
+temperature to four, once, to the nearest, with a half going away from zero. From then on the rounded
+value is the reading, for every rule and for T. Numbers in the recipes file aren't rounded, and are
+refused if they need more decimals than that.
 
 - **action** is `heat`, `cool` or `hold`: the reading is below, above or in the segment's band.
 - **segment** is `melt`, `cool` or `rewarm`: the one that's running after this reading. A batch
@@ -131,6 +135,7 @@ and `clear`.
 
 ## What's only tested
 - Reading the recipes and the requests, and the default gap. Recipes are checked as they're read.
+- Rounding a reading's numbers, which is compared with exact division.
 - That a valid request gets as far as the store, and is answered.
 - Wording and sending the replies, closing a connection after an error, the time limits, the longest
   line and `ERR busy`.
@@ -145,5 +150,6 @@ and a kill. `.ci/run` has the commands for all the proofs and tests.
 ## The code
 In src/, recipe.stet has the recipes, progress.stet the tempering rules, and history.stet the proof
 about whole series of readings. state.stet has the saved batches and the store's rules, and
-unsaved.stet the readings that haven't reached the disk. protocol.stet has the wording, and
-talk.stet handles a connection. The claims in main.stet say what may move or remove a batch.
+unsaved.stet the readings that haven't reached the disk. protocol.stet has the wording,
+rounding.stet reads a machine's numbers, and talk.stet handles a connection. The claims in main.stet
+say what may move or remove a batch.

@@ -1,4 +1,4 @@
-import ./samples { dark }
+import ./samples { dark, parse_seconds }
 
 // The sample recipe holds 45 to 50 for 30 s, 27 to 28 for 20 s and 31 to 32 for 10 s. Its limit
 // is 33, and its readings may be 15 s apart.
@@ -12,7 +12,7 @@ fn outcome(readings: Str) -> Text {
   for word in readings.words() {
     (at, celsius) = word.cut(':')
     progress = progress.after(dark(), Reading {
-      at: recipe.parse_seconds(at) else panic("bad time in {word}"),
+      at: parse_seconds(at) else panic("bad time in {word}"),
       celsius: Celsius.read(celsius else "") else panic("bad temperature in {word}"),
       known: progress.latest,
     })

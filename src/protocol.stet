@@ -1,7 +1,8 @@
 // The wording of the requests and replies. README.md describes it for those who build machines.
 import ./name { Name }
-import ./recipe { Celsius, Seconds }
+import ./recipe { Celsius, Seconds, Thousandths }
 import ./refusal { Refusal }
+import ./rounding { read_nearest }
 import ./state { Answer }
 
 pub type Request = batch(name: Name, recipe_name: Name) | read(at: Seconds, celsius: Celsius) | end
@@ -20,7 +21,7 @@ pub fn parse(line: [u8]) -> Request {
 fn parse_name(word: Str) -> Name { Name.of(word) else fail Refusal.bad_arguments }
 
 fn parse_read(at: Str, celsius: Str) -> Request? {
-  :read(try recipe.parse_seconds(at), try Celsius.read(celsius))
+  :read(try Seconds.of(try read_nearest<Thousandths>(at)), try read_nearest<Celsius>(celsius))
 }
 
 // `latest` tells a machine that has reconnected where to carry on from.

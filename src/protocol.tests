@@ -1,5 +1,4 @@
 import big { Integer }
-import ./recipe { Thousandths }
 
 test "BATCH takes two names" {
   expect parse("BATCH b-1 dark") == :batch("b-1", "dark")
@@ -18,14 +17,43 @@ test "READ takes a time and a temperature" {
   expect parse("READ 0 -4") == :read(0, -4)
   expect parse(each("READ", "READ 1", "READ 1 2 3")) fails :bad_arguments
   expect parse(
-    "READ {each("-1", "noon", "1.0001", "99999999999999999999")} 31"
+    "READ {each("-1", "-0.0005", "noon", "99999999999999999999")} 31"
   ) fails :bad_arguments
 }
 
-test "a temperature is never rounded, since that could hide an overshoot" {
+test "a number is rounded once, with a half going away from 0" {
+  expect parse("READ 1.0001 33.00001") == :read(1, 33)
+  expect parse("READ 9.9995 -9.99995") == :read(10, -10)
+  expect parse("READ .0005 -.00005") == :read(0.001, -0.0001)
+  expect parse("READ 1.0004{"9".repeat(100)} 33.00004{"9".repeat(100)}") == :read(1, 33)
+  expect parse("READ {"0".repeat(100)}1.0005 +3.3300000000000004E+1") == :read(1.001, 33.3)
+  expect parse("READ -0.0004 5e-324") == :read(0, 0)
+}
+
+test "a number is too large if it's rounded past the largest" {
+  expect parse("READ 9223372036854775.8074 922337203685477.58074")
+    == :read(9223372036854775.807, 922337203685477.5807)
+  expect parse("READ 0 -922337203685477.58084") == :read(0, -922337203685477.5808)
+  expect parse("READ 9223372036854775.8075 31") fails :bad_arguments
   expect parse(
-    "READ 1 {each("33.00001", "NaN", "inf", "99999999999999999999")}"
+    "READ 1 {each("922337203685477.58075", "-922337203685477.58085", "99999999999999999999", "1e999")}"
   ) fails :bad_arguments
+}
+
+test "what's no number is refused, even if the fault is past the decimals that are kept" {
+  word = each(
+    "NaN",
+    "inf",
+    "-",
+    ".",
+    "e-9",
+    "--1.00001",
+    "1.00001x",
+    "1.00001.1",
+    "1.00001e",
+    "1.00001é",
+  )
+  expect parse(each("READ 1 {word}", "READ {word} 31")) fails :bad_arguments
 }
 
 // These digits make halves, near halves and long carries likely.

@@ -7,8 +7,6 @@ pub type Celsius = Decimal(4)  // Common probes report sixteenths of a degree.
 pub type Thousandths = Decimal(3)
 pub type Seconds = Thousandths where it >= 0
 
-pub fn parse_seconds(text: Str) -> Seconds? { Seconds.of(try Thousandths.read(text)) }
-
 pub type Segment = melt | cool | rewarm
 
 // What one segment asks for. The band includes both of its ends.

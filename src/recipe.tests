@@ -15,6 +15,11 @@ test "a recipe that can't temper is refused, with the reason" {
   expect complaint(`_seconds": 15`, `_seconds": 0`).contains("max_gap_seconds must be above 0")
 }
 
+test "a recipe's numbers aren't rounded" {
+  expect complaint(`"limit": 33`, `"limit": 33.00001`).contains("limit")
+  expect complaint(`"hold_seconds": 20`, `"hold_seconds": 20.0001`).contains("cool.hold_seconds")
+}
+
 test "the limit may be the top of the working band, and the two lower bands may overlap" {
   expect complaint(`"limit": 33`, `"limit": 32`) == "none"
   expect complaint(`"high": 28`, `"high": 31.5`) == "none"

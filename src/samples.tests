@@ -1,6 +1,6 @@
-// The recipes that the tests share.
+// The recipes and helpers that the tests share.
 import json
-import ./recipe { Recipe }
+import ./recipe { Recipe, Seconds, Thousandths }
 
 pub const dark_json = """
   \{
@@ -25,3 +25,5 @@ pub const long_dark_json = """
 pub fn dark() -> Recipe {
   json.try_decode<Recipe>(dark_json) else panic("the sample is valid")
 }
+
+pub fn parse_seconds(text: Str) -> Seconds? { Seconds.of(try Thousandths.read(text)) }

@@ -1,5 +1,5 @@
 import server/saved_state { fake_tx, run_rules }
-import ./samples { dark }
+import ./samples { dark, parse_seconds }
 
 test "a batch keeps the recipe that it started with, whatever happens to the file" {
   var state = State {}
@@ -15,7 +15,7 @@ test "a batch keeps the recipe that it started with, whatever happens to the fil
 fn batch_after(temperatures: [recipe.Celsius]) -> Batch {
   var progress = Progress.new()
   for index, celsius in temperatures {
-    at = recipe.parse_seconds("{index * 10}") else panic("a time is never negative")
+    at = parse_seconds("{index * 10}") else panic("a time is never negative")
     progress = progress.after(dark(), Reading { at, celsius, known: progress.latest })
   }
 

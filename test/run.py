@@ -18,6 +18,7 @@ MACHINES = 200
 MAX_BATCHES = 100_000
 FEW_FILES = 128
 BACKLOG = 300
+MAX_LINE = 256
 
 
 def command(recipes, data=DATA):
@@ -125,6 +126,19 @@ def check_half_close():
     assert replies == "OK new\nOK heat melt not-yet\nOK\nERR no-batch\n", replies
 
 
+async def check_longest_numbers(recipe_name, recipe):
+    """Each reading fills its line. The first rounds down to the limit, and the second up past it."""
+    number, _, at, _ = await run_machine(0, recipe_name, recipe)
+    opening = f"BATCH {batch_name(number)} {recipe_name}"
+    async with connection() as ask:
+        assert await ask(opening) == f"OK resumed {at}"
+        start = f"READ {at}.{'9' * 100} {recipe['limit']}"
+        assert await ask(f"{start}.00004".ljust(MAX_LINE, "9")) == "OK cool rewarm in-temper"
+        assert await ask(f"{start}.00005".ljust(MAX_LINE, "0")) == "OK heat melt lost-overshoot late"
+        assert await ask(opening) == f"OK resumed {at + 1}"
+        assert await ask("END") == "OK"
+
+
 async def start_batches(numbers):
     async with connection() as ask:
         for number in numbers:
@@ -194,6 +208,7 @@ async def main():
         for recipe in recipes:
             await check_default_gap(*recipe)
             await check_reset(*recipe)
+            await check_longest_numbers(*recipe)
         check_half_close()
         machines = await asyncio.gather(
             *(run_machine(i, *recipes[i % len(recipes)]) for i in range(MACHINES))
