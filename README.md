@@ -85,8 +85,8 @@ ended), `busy` and `not-saved` (the disk failed).
   has sent since. After `OK new`, a connection knows of no time until it sends one.
 - A late reading can count against a batch, but never for it. It overshoots if it's over the limit,
   and restarts the holding time if it's outside the band. It's judged by the segment that's running
-  when it arrives, so **a very old copy can still count against a good batch**. One from melting
-  that arrives during rewarming is an overshoot.
+  when it arrives, so **a very old copy can still count against a good batch**. One at melting
+  heat that arrives from rewarming on is an overshoot.
 - If every reading is `late`, the machine's clock has jumped. Send `END`, and start the batch again.
 
 ## What's proved
@@ -139,6 +139,7 @@ and `clear`.
 - That a valid request gets as far as the store, and is answered.
 - Wording and sending the replies, closing a connection after an error, the time limits, the longest
   line and `ERR busy`.
+- That a connection keeps its batch, and the time that it knows of, from one request to the next.
 - That what a machine sent before it hung up can still be read.
 - Keeping an overshoot through restarts, crashes, power failures and a failing disk.
 - Connections that act on one batch at the same time.

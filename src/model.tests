@@ -66,8 +66,9 @@ fn steering(segment: Int, celsius: Int) -> Text {
 
 pub data Server {
   batches: Map<Text, Batch> = Map(),
-  named: Map<Text, Text> = Map(),  // each connection's last batch, which is `ended` once that is
-  // the time that it was told then, and those it has sent since
+  // The batch that each connection named last, which is `ended` once that batch is.
+  named: Map<Text, Text> = Map(),
+  // The time that each connection was told then, and those that it has sent since.
   known: Map<Text, List<Int>> = Map(),
 }
 
