@@ -1,12 +1,10 @@
 # Notes
 
 ## Open questions about the spec
-- **Should a machine send again a reading that got no `OK`, if it isn't after T?** It has to send each
-  such reading again, but one that's more than the allowed gap before T is a gap. So a machine that
-  sends far ahead of its replies can spoil a good batch that way, if the readings were saved and only
-  the replies were lost. We keep both rules, and README.md advises waiting for each reply.
-- **Is a time such as -0.0004 below 0?** We go by the rounded value, as every other rule does, so it's
-  taken as 0. From -0.0005 down, it's refused.
+- **Do readings that got `ERR not-saved` show age and cold time, for rule 10?** We take it that they
+  do, until the server restarts. Only one is saved with the next reading, so the latest that's below
+  the floor or too old now goes ahead of all but an overshoot. Its cold time runs from the last saved
+  reading, which can be too much if a machine moves on without sending the others again.
 
 ## Rules that must always hold
 1. My batch is never called in temper until it has been melted, cooled and rewarmed, in that order.
@@ -21,25 +19,39 @@
 8. A late reading never ends a segment, puts my batch in temper or clears a loss.
 9. A clock that jumps back by more than the allowed gap, on one connection or against the T that it
    was told, is still a gap.
+10. My batch is never called in temper once its readings show more age or cold time than its recipe
+    allows. Only running all three segments again gives any back.
+11. `STATUS` never calls my batch in temper while the server holds an overshoot against it, even one
+    that it couldn't save.
+12. Looking changes nothing: a `STATUS` or `LIST` that's answered `OK` alters no later reply, on any
+    connection.
 
 ## Other rules
-- A batch is in temper only once the rewarming hold is over. Cooling below the working band doesn't of
-  itself lose the temper, and nor does a restart or an error.
+- A batch is in temper only once the rewarming hold is over. Cooling below the working band loses the
+  temper only by the recipe's `floor`. A restart or an error doesn't lose it.
 - A lost batch starts melting at once: the reply to that reading already steers toward melting.
-- A batch never expires, and no request lists the batches' names.
+- A batch is kept until it's ended, and ages only by its readings, never by the server's clock.
 - An empty recipes file, `{}`, is allowed, since running batches can still finish.
 - A batch keeps the recipe that it began with, even if the file is later changed or the recipe removed.
 - A reading counts toward one segment only. The one that ends a segment, or loses the temper, doesn't
   begin the next holding time.
-- A reading that's both an overshoot and after a gap is reported as an overshoot.
+- If one reading gives several causes of a loss, the first of overshoot, gap, cold and age is reported.
+- A reading that's sent again can be a gap like any other, even if only its reply was lost.
+- A time goes by its rounded value, so -0.0004 is taken as 0. From -0.0005 down, it's refused.
 - Several connections may name one batch, since a machine can reconnect before its old connection is
   known to be dead. `BATCH` doesn't cut off the others. All their readings count, so each batch needs
   a name of its own. Once one ends the batch, the others get `ERR no-batch` for a reading, and their
   `END` does nothing, even if the name has been used again.
-- Readings that got `ERR not-saved` count against their batch. The hottest that's above the band, or
-  else the coolest that's below it, is saved with the next reading, unless the server has restarted
-  meanwhile. If it's late, it goes by the time that its own connection knew of. The rest count only
-  if the machine sends them again. After `OK new` there are none.
+- Readings that got `ERR not-saved` count against their batch. One waits to be saved with the next
+  reading, unless the server restarts meanwhile, and it's the one that `STATUS` counts. It's the first
+  of these that there is:
+  1. The hottest, if it's an overshoot.
+  2. In temper, the latest that's below the floor or past the working time, and isn't late.
+  3. The hottest that's above the band, or else the coolest that's below it.
+
+  For 1 and 3 the next reading is a candidate too, and if it's chosen, it's saved alone. A late one
+  goes by the time that its own connection knew of. The rest count only if the machine sends them
+  again. After `OK new` there are none.
 - A connection is closed after 10 minutes of silence, or if a line takes over 30 seconds to arrive or
   is over 256 bytes. Its batch is kept.
 - If a reply can't be sent, the requests that have arrived are still handled, but get no `OK`.
