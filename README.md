@@ -32,13 +32,20 @@ The file is read at startup. recipes.json has samples for dark, milk and white c
         "cool": { "low": 27, "high": 28, "hold_seconds": 120 },
         "rewarm": { "low": 31, "high": 32, "hold_seconds": 60 },
         "limit": 33,
-        "max_gap_seconds": 30
+        "max_gap_seconds": 30,
+        "working_seconds": 14400,
+        "floor": 29,
+        "cold_seconds": 300
       }
     }
 
 Temperatures are in °C. A band includes its ends, and a reading overshoots only if it's above
 `limit`. `max_gap_seconds` is 30 if you leave it out. The server won't start if a cooling band is
 warmer than the rewarming one, or unless `rewarm.high <= limit < melt.low`.
+
+`working_seconds`, `floor` and `cold_seconds` limit a batch's working life, and each may be left out.
+`cold_seconds` is then 0. The server won't start if `working_seconds` isn't above 0, `floor` is above
+`rewarm.low`, or `cold_seconds` is negative, or is above 0 with no `floor`.
 
 ## The protocol
 Each request is one line, and gets one line back.

@@ -17,13 +17,19 @@ pub data Recipe {
   melt: Target,
   cool: Target,
   rewarm: Target,
-  limit: Celsius,                 // From rewarming on, a reading above this is an overshoot.
-  max_gap_seconds: Seconds = 30,  // Readings that are further apart than this leave a gap.
+  limit: Celsius,                    // From rewarming on, a reading above this is an overshoot.
+  max_gap_seconds: Seconds = 30,     // Readings that are further apart than this leave a gap.
+  working_seconds: Seconds? = none,  // How long a batch may stay in temper.
+  floor: Celsius? = none,            // In temper, a reading below this adds cold time.
+  cold_seconds: Seconds = 0,         // How much cold time a batch may have.
 }
   where cool.low <= rewarm.low and cool.high <= rewarm.high, "cool can't be warmer than rewarm",
     rewarm.high <= limit, "the limit can't be below the top of rewarm's band",
     limit < melt.low, "the limit must be below melt's band",
-    max_gap_seconds > 0, "max_gap_seconds must be above 0"
+    max_gap_seconds > 0, "max_gap_seconds must be above 0",
+    working_seconds is not some(seconds) or seconds > 0, "working_seconds must be above 0",
+    floor is not some(celsius) or celsius <= rewarm.low, "the floor can't be above rewarm.low",
+    cold_seconds == 0 or floor is not none, "cold_seconds needs a floor"
 
 pub Recipe is Json, Bytes
 

@@ -31,3 +31,21 @@ test "readings may be 30 seconds apart, unless the recipe says otherwise" {
   without_gap = dark_json.replace(",\n  \"max_gap_seconds\": 15", "")
   expect json.decode<Recipe>(without_gap).max_gap_seconds == 30
 }
+
+fn complaint_with(fields: Str) -> Text { complaint(`"limit": 33`, `"limit": 33, ` + fields) }
+
+test "a working life that makes no sense is refused, with the reason" {
+  expect complaint_with(`"working_seconds": 0`).contains("working_seconds must be above 0")
+  expect complaint_with(`"working_seconds": -1`).contains("working_seconds")
+  expect complaint_with(`"floor": 31.0001`).contains("the floor can't be above rewarm.low")
+  expect complaint_with(`"floor": 29, "cold_seconds": -0.001`).contains("cold_seconds")
+  expect complaint_with(`"cold_seconds": 0.001`).contains("cold_seconds needs a floor")
+}
+
+test "each part of a working life may be left out" {
+  fields = each(`"working_seconds": 0.001`, `"floor": 31`, `"floor": -5`, `"cold_seconds": 0`)
+  expect complaint_with(fields) == "none"
+
+  plain = json.decode<Recipe>(dark_json)
+  expect plain.working_seconds is none and plain.floor is none and plain.cold_seconds == 0
+}

@@ -181,6 +181,10 @@ def check_bad_recipes():
         (text.replace('"limit": 33', '"limit": 330'), "the limit must be below melt's band"),
         (text.replace('"limit": 33', '"limit": 33, "max_gap": 5'), "max_gap"),
         (text.replace('"dark"', '"very dark"'), "no spaces"),
+        (text.replace("14400", "0"), "working_seconds must be above 0"),
+        (text.replace('"floor": 29', '"floor": 31.5'), "the floor can't be above rewarm.low"),
+        (text.replace('"cold_seconds": 300', '"cold_seconds": -1'), "cold_seconds"),
+        (text.replace('"floor": 29,', ""), "cold_seconds needs a floor"),
     ]:
         pathlib.Path("bad.json").write_text(bad_text)
         run = subprocess.run(command("bad.json"), capture_output=True, text=True, timeout=30)
