@@ -67,13 +67,21 @@ refused if they need more decimals than that.
 - **action** is `heat`, `cool` or `hold`: the reading is below, above or in the segment's band.
 - **segment** is `melt`, `cool` or `rewarm`: the one that's running after this reading. A batch
   that's in temper stays in `rewarm`.
-- **temper** is `in-temper`, `not-yet`, `lost-overshoot` or `lost-gap`. A loss sends the batch back
-  to `melt`, and is reported until all three segments have been run again.
+- **temper** is `in-temper`, `not-yet`, `lost-overshoot`, `lost-gap`, `lost-cold` or `lost-age`. A
+  loss sends the batch back to `melt`, and is reported until it's in temper or is lost again.
 
 An error is `ERR` and a word, and **closes the connection**, so any requests that were sent behind it
 are ignored. The words are `unknown-command`, `bad-arguments`, `too-long`, `unknown-recipe`,
 `wrong-recipe` (the batch began with another), `no-batch`, `too-many-batches` (100,000 haven't been
 ended), `busy` and `not-saved` (the disk failed).
+
+### Working life
+- **Age** counts from the time of the reading that put the batch in temper. A reading more than
+  `working_seconds` after that loses the temper, as `lost-age`.
+- **Cold time** builds up only in temper. Each reading below `floor` adds the time since the batch's
+  latest, and a late one adds nothing. More than `cold_seconds` in all loses the temper, as
+  `lost-cold`. Warming up gives none back.
+- Both start from 0 when the batch is next in temper.
 
 ### Missing and late readings
 - Readings more than `max_gap_seconds` apart leave a **gap**. While melting or cooling, a gap starts

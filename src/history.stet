@@ -70,7 +70,8 @@ pub proof fn a_loss_stays_reported(
   readings: [Reading],
   count: Int,
 ) {
-  require start.temper is :lost_overshoot | :lost_gap, 0 <= count <= readings.size
+  require start.temper is not :not_yet and start.temper is not :in_temper,
+    0 <= count <= readings.size
 
   claim replayed(start, recipe, readings, count).temper is not :not_yet
 

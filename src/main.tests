@@ -1,17 +1,20 @@
 // These tests run the real main on a simulated network, disk and clock.
 import tasks
 import server/scenarios {
-  close, kill, power_loss, send_sigterm, set_disk_fault, start, wait, write_bytes,
+  close, kill, power_loss, send_sigterm, set_disk_fault, start, wait, write_bytes, write_file,
 }
 import ./model
-import ./samples { dark_json, long_dark_json }
+import ./samples { dark_json, long_dark_json, with_fields }
 
 with scenarios
 
 fn with_server(scenario: fn()) { with_recipe(dark_json, scenario) }
 
 fn with_recipe(recipe_json: Str, scenario: fn()) {
-  recipes = "\{\"dark\": {recipe_json}, \"milk\": {recipe_json}}"
+  with_recipes("\{\"dark\": {recipe_json}, \"milk\": {recipe_json}}", scenario)
+}
+
+fn with_recipes(recipes: Str, scenario: fn()) {
   scenarios.run(
     main,
     settings: ["--listen", "127.0.0.1:8090", "--recipes", "recipes.json"],
@@ -436,16 +439,30 @@ fn send_range(connection: Str, first: Int, last: Int, celsius: Str, reply: Str) 
   for at in first..=last by 10 { expect send(connection, "READ {at} {celsius}") == reply }
 }
 
-// Connection A takes batch x through the long recipe. Its last reading is at 500.
+// Connection A takes batch x through a recipe with the long holding times. Its last reading is
+// at 500.
+fn temper_slowly(recipe: Str) {
+  expect send("A", "BATCH x {recipe}") == "OK new"
+  melt_and_cool()
+  rewarm(440, "not-yet")
+}
+
+fn melt_and_cool() {
+  send_range("A", 0, 290, "46", "OK hold melt not-yet")
+  expect send("A", "READ 300 46") == "OK cool cool not-yet"
+  send_range("A", 310, 420, "27.5", "OK hold cool not-yet")
+  expect send("A", "READ 430 27.5") == "OK heat rewarm not-yet"
+}
+
+// The batch has to be reported as `word` until the hold is over.
+fn rewarm(from: Int, word: Str) {
+  send_range("A", from, from + 50, "31.5", "OK hold rewarm {word}")
+  expect send("A", "READ {from + 60} 31.5") == "OK hold rewarm in-temper"
+}
+
 fn with_tempered_batch(scenario: fn()) {
   with_recipe(long_dark_json, () => {
-    expect send("A", "BATCH x dark") == "OK new"
-    send_range("A", 0, 290, "46", "OK hold melt not-yet")
-    expect send("A", "READ 300 46") == "OK cool cool not-yet"
-    send_range("A", 310, 420, "27.5", "OK hold cool not-yet")
-    expect send("A", "READ 430 27.5") == "OK heat rewarm not-yet"
-    send_range("A", 440, 490, "31.5", "OK hold rewarm not-yet")
-    expect send("A", "READ 500 31.5") == "OK hold rewarm in-temper"
+    temper_slowly("dark")
     scenario()
   })
 }
@@ -574,6 +591,86 @@ test "lateness, and the time that BATCH gives, go by the rounded time" {
     expect send("B", "READ 1800000000.1234 22") == "OK heat melt not-yet late"
     expect send("B", "READ 1800000000.1235 22") == "OK heat melt not-yet"
     expect send("B", "READ 1800000001 22.00001x") == "ERR bad-arguments"
+  })
+}
+
+// The long recipe as `plain`, and as `strict` with only a floor, beside this `bar`.
+fn recipes_with_bar(bar: Str) -> Text {
+  strict = with_fields(long_dark_json, `"floor": 29`)
+  "\{\"bar\": {bar}, \"strict\": {strict}, \"plain\": {long_dark_json}}"
+}
+
+fn with_working_lives(scenario: fn()) {
+  bar = with_fields(long_dark_json, `"working_seconds": 120, "floor": 29, "cold_seconds": 20`)
+  with_recipes(recipes_with_bar(bar), scenario)
+}
+
+fn with_tempered_bar(scenario: fn()) {
+  with_working_lives(() => {
+    temper_slowly("bar")
+    scenario()
+  })
+}
+
+test "a batch that's too old is lost until all three segments are run again" {
+  with_tempered_bar(() => {
+    expect send("A", "READ 510 30") == "OK heat rewarm in-temper"
+    send_range("A", 520, 620, "31.5", "OK hold rewarm in-temper")
+    expect send("A", "READ 620.001 31.5") == "OK heat melt lost-age"
+
+    send_range("A", 630, 920, "46", "OK hold melt lost-age")
+    expect send("A", "READ 930 46") == "OK cool cool lost-age"
+    send_range("A", 940, 980, "27.5", "OK hold cool lost-age")
+    send_range("A", 990, 1050, "27.5", "OK hold cool lost-age")
+    expect send("A", "READ 1060 27.5") == "OK heat rewarm lost-age"
+    rewarm(1070, "lost-age")
+  })
+}
+
+test "cold time builds up below the floor, and warming up gives none back" {
+  with_tempered_bar(() => {
+    expect send("A", "READ 510 29") == "OK heat rewarm in-temper"
+    expect send("A", "READ 520 28.9") == "OK heat rewarm in-temper"
+    expect send("A", "READ 530 31.5") == "OK hold rewarm in-temper"
+    expect send("A", "READ 540 28") == "OK heat rewarm in-temper"
+    expect send("A", "READ 540.001 28.9999") == "OK heat melt lost-cold"
+  })
+}
+
+test "a working life outlasts a restart and an edit to the file, and late readings use none of it" {
+  with_tempered_bar(() => {
+    expect send("A", "READ 512.5 28") == "OK heat rewarm in-temper"
+    power_loss()
+    write_file("recipes.json", recipes_with_bar(long_dark_json))
+    start([])
+
+    expect send("B", "BATCH x bar") == "OK resumed 512.5"
+    expect send("B", "READ 512.5 28") == "OK heat rewarm in-temper late"
+    expect send("B", "READ 505 20") == "OK heat rewarm in-temper late"
+    expect send("B", "READ 521 28") == "OK heat melt lost-cold"
+  })
+}
+
+test "a loss is reported as the first of overshoot, gap, cold and age" {
+  (request, word) = each(
+    ("READ 630 31.5", "lost-age"),
+    ("READ 630 28", "lost-cold"),
+    ("READ 631 28", "lost-gap"),
+    ("READ 631 34", "lost-overshoot"),
+  )
+  with_tempered_bar(() => {
+    send_range("A", 510, 600, "31.5", "OK hold rewarm in-temper")
+    expect send("A", request) == "OK heat melt {word}"
+  })
+}
+
+test "a floor by itself allows no cold time, but applies only in temper" {
+  with_working_lives(() => {
+    expect send("A", "BATCH x strict") == "OK new"
+    melt_and_cool()
+    expect send("A", "READ 440 28") == "OK heat rewarm not-yet"
+    rewarm(450, "not-yet")
+    expect send("A", "READ 511 28.9") == "OK heat melt lost-cold"
   })
 }
 

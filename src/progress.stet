@@ -3,7 +3,7 @@
 must not panic
 
 import bytes { Bytes }
-import ./recipe { Celsius, Recipe, Seconds, Segment, Target }
+import ./recipe { Celsius, Recipe, Seconds, Segment, Target, Thousandths }
 
 // `at` is by the machine's clock, which may count from any moment. `known` is the highest time that
 // the reading's own connection knew of when it arrived.
@@ -15,6 +15,8 @@ pub table Temper | word: Str {
   in_temper      | "in-temper"
   lost_overshoot | "lost-overshoot"
   lost_gap       | "lost-gap"
+  lost_cold      | "lost-cold"
+  lost_age       | "lost-age"
 }
 
 pub type Action = heat | cool | hold
@@ -22,10 +24,13 @@ pub type Action = heat | cool | hold
 pub type Progress {
   pub readonly segment: Segment = :melt,
   pub readonly temper: Temper = :not_yet,
-  pub readonly latest: Seconds? = none,      // The highest timestamp so far.
-  pub readonly held_since: Seconds? = none,  // When the current stay in the band began.
+  pub readonly latest: Seconds? = none,       // The highest timestamp so far.
+  pub readonly held_since: Seconds? = none,   // When the current stay in the band began.
+  pub readonly tempered_at: Seconds? = none,  // When the batch came into temper.
+  pub readonly cold_time: Seconds = 0,        // How long it has been below the floor since then.
 }
   claim if @temper is :in_temper { @segment is :rewarm }
+  claim if @temper is not :in_temper { @tempered_at is none and @cold_time == 0 }
 
 pub Progress is Bytes
 
@@ -52,17 +57,57 @@ fn Progress.is_after_gap(self, recipe: Recipe, reading: Reading) -> Bool {
   }
 }
 
+// The cold time that a reading adds.
+fn Progress.cold_added(self, recipe: Recipe, reading: Reading) -> Thousandths {
+  if @temper is not :in_temper or @is_late(reading) { return 0 }
+  is_cold = recipe.floor is some(floor) and reading.celsius < floor
+  if is_cold and @latest is some(latest) { reading.at - latest } else { 0 }
+}
+
+fn Progress.is_too_cold(self, recipe: Recipe, reading: Reading) -> Bool {
+  added = @cold_added(recipe, reading)
+  added > 0 and added > recipe.cold_seconds - @cold_time
+}
+
+fn Progress.is_too_old(self, recipe: Recipe, reading: Reading) -> Bool {
+  not @is_late(reading)
+    and @tempered_at is some(tempered_at)
+    and recipe.working_seconds is some(working_seconds)
+    and reading.at - tempered_at > working_seconds
+}
+
+// The first reason for which a reading loses the temper, if it has any.
+fn Progress.loss(self, recipe: Recipe, reading: Reading) -> Temper? {
+  if @segment is not :rewarm { return none }
+  if reading.celsius > recipe.limit { return :lost_overshoot }
+  if @is_after_gap(recipe, reading) { return :lost_gap }  // A gap could hide an overshoot.
+  if @is_too_cold(recipe, reading) { return :lost_cold }
+  if @is_too_old(recipe, reading) { return :lost_age }
+  none
+}
+
 pub fn Progress.after(self, recipe: Recipe, reading: Reading) -> Progress {
   spec is_new = not (@latest is some(at) and reading.at <= at)
   spec has_jumped_ahead = @latest is some(at) and reading.at - at > recipe.max_gap_seconds
   spec has_jumped_back = reading.known is some(at) and at - reading.at > recipe.max_gap_seconds
   spec has_gap = has_jumped_ahead or (not is_new and has_jumped_back)
   spec is_overshoot = @segment is :rewarm and reading.celsius > recipe.limit
-  spec is_lost = is_overshoot or (@segment is :rewarm and has_gap)
+  spec is_working = @temper is :in_temper and is_new
+  spec is_cold = is_working and recipe.floor is some(floor) and reading.celsius < floor
+  spec cold_ms = if is_cold and @latest is some(at) { reading.at.units - at.units } else { 0 }
+  spec has_set = cold_ms > 0 and @cold_time.units + cold_ms > recipe.cold_seconds.units
+  spec has_aged = is_working
+    and @tempered_at is some(at)
+    and recipe.working_seconds is some(allowed)
+    and reading.at - at > allowed
+  spec is_lost = is_overshoot or (@segment is :rewarm and has_gap) or has_set or has_aged
 
   // An overshoot always sends the batch back to the start, whatever its timestamp.
   claim if is_overshoot { result.temper is :lost_overshoot }
-  claim if is_lost and not is_overshoot { result.temper is :lost_gap }
+  claim if is_lost and not is_overshoot {
+    result.temper == if has_gap { :lost_gap } else if has_set { :lost_cold } else { :lost_age }
+  }
+
   claim if is_lost { result.segment is :melt and result.held_since is none }
 
   // Otherwise a segment ends exactly when a new reading completes the stay in its band.
@@ -92,6 +137,16 @@ pub fn Progress.after(self, recipe: Recipe, reading: Reading) -> Progress {
 
   claim if is_new { result.latest == reading.at } else { result.latest == @latest }
 
+  // Age and cold time start from 0 as the batch comes into temper, and none is given back after
+  // that.
+  claim if result.temper is :in_temper {
+    if @temper is :in_temper {
+      result.tempered_at == @tempered_at and result.cold_time.units == @cold_time.units + cold_ms
+    } else {
+      result.tempered_at == reading.at and result.cold_time == 0
+    }
+  }
+
   // Chocolate that's over the limit is never called in temper.
   claim if result.temper is :in_temper { reading.celsius <= recipe.limit }
 
@@ -105,34 +160,40 @@ pub fn Progress.after(self, recipe: Recipe, reading: Reading) -> Progress {
   claim if not is_new and is_in_band and (reading.known else 0) <= reading.at { result == self }
 
   is_late = @is_late(reading)
-  latest: Seconds? = if is_late { @latest } else { reading.at }
-  if @segment is :rewarm and reading.celsius > recipe.limit {
-    return Progress { segment: :melt, temper: :lost_overshoot, latest }
-  }
-
-  // During a gap, the batch may have left its band, or gone over the limit.
-  is_after_gap = @is_after_gap(recipe, reading)
-  if @segment is :rewarm and is_after_gap {
-    return Progress { segment: :melt, temper: :lost_gap, latest }
+  seen = if is_late { self } else { Progress { ..self, latest: reading.at } }
+  if @loss(recipe, reading) is some(temper) {
+    return Progress {
+      ..seen,
+      segment: :melt,
+      temper,
+      held_since: none,
+      tempered_at: none,
+      cold_time: 0,
+    }
   }
 
   target = recipe.target(@segment)
   if not target.low <= reading.celsius <= target.high {
-    return Progress { ..self, latest, held_since: none }
+    return Progress {
+      ..seen,
+      held_since: none,
+      cold_time: @cold_time + @cold_added(recipe, reading),
+    }
   }
 
-  unbroken_since: Seconds? = if is_after_gap { none } else { @held_since }
-  if is_late { return Progress { ..self, held_since: unbroken_since } }
+  // During a gap, the batch may have left its band.
+  unbroken_since: Seconds? = if @is_after_gap(recipe, reading) { none } else { @held_since }
+  if is_late { return Progress { ..seen, held_since: unbroken_since } }
 
   held_since = unbroken_since else reading.at
-  if reading.at - held_since < target.hold_seconds {
-    return Progress { ..self, latest, held_since }
+  if @temper is :in_temper or reading.at - held_since < target.hold_seconds {
+    return Progress { ..seen, held_since }
   }
 
   match @segment {
-    :melt => Progress { segment: :cool, temper: @temper, latest }
-    :cool => Progress { segment: :rewarm, temper: @temper, latest }
-    :rewarm => Progress { segment: :rewarm, temper: :in_temper, latest, held_since }
+    :melt => Progress { ..seen, segment: :cool, held_since: none }
+    :cool => Progress { ..seen, segment: :rewarm, held_since: none }
+    :rewarm => Progress { ..seen, temper: :in_temper, held_since, tempered_at: reading.at }
   }
 }
 

@@ -7,11 +7,11 @@ const cooled = "{melted} 40:27.5 50:27.5 60:27.5"
 const tempered = "{cooled} 70:31.5 80:31.5"
 
 // Returns the segment and the temper after one connection's readings, written as "seconds:degrees".
-fn outcome(readings: Str) -> Text {
+fn outcome(readings: Str, recipe: Recipe = dark()) -> Text {
   var progress = Progress.new()
   for word in readings.words() {
     (at, celsius) = word.cut(':')
-    progress = progress.after(dark(), Reading {
+    progress = progress.after(recipe, Reading {
       at: parse_seconds(at) else panic("bad time in {word}"),
       celsius: Celsius.read(celsius else "") else panic("bad temperature in {word}"),
       known: progress.latest,
@@ -95,6 +95,36 @@ test "a clock that jumps back leaves a gap" {
   expect outcome("{tempered} 65:31.5") == "rewarm in-temper"
   expect outcome("{tempered} 64.999:31.5") == "melt lost-gap"
   expect outcome("0:46 10:46 20:46 1:46 30:46") == "melt not-yet"
+}
+
+fn short_lived() -> Recipe {
+  Recipe { ..dark(), working_seconds: 30, floor: 29, cold_seconds: 10 }
+}
+
+test "age and cold time start from 0 when the batch is next in temper" {
+  (ending, word) = each(("110:28", "lost-cold"), ("111:31", "lost-age"))
+  nearly =
+    "{tempered} 90:28 100:31 {ending} 120:46 135:46 150:46 160:27 170:27 180:27 185:20 190:31"
+  expect outcome(nearly, short_lived()) == "rewarm {word}"
+
+  used_up = "{nearly} 200:31 210:28 220:31 230:31"
+  expect outcome(used_up, short_lived()) == "rewarm in-temper"
+  expect outcome("{used_up} 230.001:28", short_lived()) == "melt lost-cold"
+  expect outcome("{used_up} 230.001:31", short_lived()) == "melt lost-age"
+}
+
+test "the longest times that there are don't overflow" {
+  longest: Seconds = 9223372036854775.807
+  endless = Recipe {
+    ..short_lived(),
+    max_gap_seconds: longest,
+    working_seconds: longest,
+    cold_seconds: longest,
+  }
+
+  readings = "{tempered} 90:20 {longest}:20"
+  expect outcome(readings, endless) == "rewarm in-temper"
+  expect outcome(readings, Recipe { ..endless, cold_seconds: 10 }) == "melt lost-cold"
 }
 
 test "the machine is steered toward the band" {

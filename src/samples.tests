@@ -22,6 +22,10 @@ pub const long_dark_json = """
   }
   """
 
+pub fn with_fields(recipe_json: Str, fields: Str) -> Text {
+  recipe_json.replace(`"limit": 33`, `"limit": 33, ` + fields)
+}
+
 pub fn dark() -> Recipe {
   json.try_decode<Recipe>(dark_json) else panic("the sample is valid")
 }

@@ -84,7 +84,7 @@ fn keeps_loss(was: Batch, now: Batch) -> Bool {
     :not_yet => was.progress.temper is :not_yet
     :in_temper => was.progress.temper is :in_temper
       or (was.progress.segment is not :melt and now.progress.latest != was.progress.latest)
-    :lost_overshoot | :lost_gap => true
+    :lost_overshoot | :lost_gap | :lost_cold | :lost_age => true
   }
 }
 
