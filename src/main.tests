@@ -693,6 +693,7 @@ type Since = latest | known
 table Heat   | celsius: Int {
   cold       | 20
   cooled     | 28
+  at_floor   | 29
   working    | 32
   at_limit   | 33
   over_limit | 34
@@ -784,17 +785,30 @@ fn take_step(edit plain: model.Server, step: Step) {
 
 type SegmentCount = Int where 0 <= it <= 3
 
-test "the server agrees with a plain model" (segments_run: SegmentCount, steps: Steps) {
-  with_server(() => {
-    var plain = model.Server {}
-    for _ in 0..segments_run { take_step(edit plain, :hold_band(:first)) }
-    for step in steps { take_step(edit plain, step) }
+fn compare_steps(life: model.Life, segments_run: SegmentCount, steps: [Step]) {
+  var plain = model.Server { life }
+  for _ in 0..segments_run { take_step(edit plain, :hold_band(:first)) }
+  for step in steps { take_step(edit plain, step) }
 
-    // This shows whatever the last steps did to the batches.
-    for machine in Machine.all {
-      take_step(edit plain, :read(machine, :usual, :latest, :working))
-    }
-  })
+  // This shows whatever the last steps did to the batches.
+  for machine in Machine.all {
+    take_step(edit plain, :read(machine, :usual, :latest, :working))
+  }
+}
+
+test "the server agrees with a plain model" (segments_run: SegmentCount, steps: Steps) {
+  with_server(() => compare_steps(model.Life {}, segments_run, steps))
+}
+
+const short_life = model.Life { working: 45, floor: 29, cold: 10 }
+
+fn with_short_life(scenario: fn()) {
+  fields = `"working_seconds": 45, "floor": 29, "cold_seconds": 10`
+  with_recipe(with_fields(dark_json, fields), scenario)
+}
+
+test "the server agrees with the model about a short working life" (steps: Steps) {
+  with_short_life(() => compare_steps(short_life, 3, steps))
 }
 
 // Names batch b, and returns the time that the connection is told.

@@ -11,6 +11,9 @@ const segments: List<(Text, Int, Int, Int)> = [
 const limit = 33
 const max_gap = 15
 
+// The working life that's added to that recipe.
+pub data Life { working: Int? = none, floor: Int? = none, cold: Int = 0 }
+
 pub data Reading { at: Int, celsius: Int }
 
 // `has_jumped_back` says whether it was too long before a time that its connection knew of.
@@ -18,16 +21,30 @@ pub data Sent { reading: Reading, has_jumped_back: Bool }
 
 pub data Batch {
   recipe: Text,
+  life: Life,
   segment: Int = 0,
   temper: Text = "not-yet",
-  times: List<Int> = [],  // of all its readings
-  stay: List<Int> = [],   // the times that count toward the running segment's hold
+  times: List<Int> = [],        // of all its readings
+  stay: List<Int> = [],         // the times that count toward the running segment's hold
+  working: List<Reading> = [],  // the reading that put it in temper, and the new ones since
   unsaved: List<Sent> = [],
 }
 
 pub fn Batch.latest(self) -> Int? { @times.max() }
 
 pub fn Batch.band_low(self) -> Int { segments[@segment].1 }
+
+fn Batch.age(self) -> Int { (@working.last()?.at else 0) - (@working.first()?.at else 0) }
+
+fn Batch.cold_time(self) -> Int {
+  floor = @life.floor else return 0
+  var total = 0
+  for i in 1..@working.size {
+    if @working[i].celsius < floor { total += @working[i].at - @working[i - 1].at }
+  }
+
+  total
+}
 
 fn Batch.read(edit self, sent: Sent) -> Text {
   reading = sent.reading
@@ -39,10 +56,19 @@ fn Batch.read(edit self, sent: Sent) -> Text {
   }
 
   @times.push(reading.at)
+  if @temper == "in-temper" and not is_late { @working.push(reading) }
+
+  causes: List<(Text, Bool)> = [
+    ("overshoot", reading.celsius > limit),
+    ("gap", is_gap),
+    ("cold", @cold_time() > @life.cold),
+    ("age", @life.working is some(working) and @age() > working),
+  ]
 
   (name, low, high, hold) = segments[@segment]
-  if name == "rewarm" and (reading.celsius > limit or is_gap) {
-    @temper = if reading.celsius > limit { "lost-overshoot" } else { "lost-gap" }
+  if name == "rewarm" and causes.first_where(cause => cause.1) is some((word, _)) {
+    @temper = "lost-{word}"
+    @working.clear()
     @segment = 0
     @stay.clear()
   } else {
@@ -51,6 +77,7 @@ fn Batch.read(edit self, sent: Sent) -> Text {
     if is_in_band and not is_late { @stay.push(reading.at) }
     if not @stay.is_empty() and @stay[@stay.size - 1] - @stay[0] >= hold {
       if name == "rewarm" { @temper = "in-temper" } else { @segment += 1 }
+      if name == "rewarm" and @working.is_empty() { @working.push(reading) }
       @stay.clear()
     }
   }
@@ -65,6 +92,7 @@ fn steering(segment: Int, celsius: Int) -> Text {
 }
 
 pub data Server {
+  life: Life = Life {},
   batches: Map<Text, Batch> = Map(),
   // The batch that each connection named last, which is `ended` once that batch is.
   named: Map<Text, Text> = Map(),
@@ -79,7 +107,7 @@ pub fn Server.batch_of(self, connection: Str) -> Batch? { @batches.get(try @name
 pub fn Server.known_to(self, connection: Str) -> Int? { (try @known.get(connection)).max() }
 
 pub fn Server.batch(edit self, connection: Str, name: Str, recipe: Str) -> Text {
-  edit batch = @batches.get_or_insert(name, Batch { recipe })
+  edit batch = @batches.get_or_insert(name, Batch { recipe, life: @life })
   if batch.recipe != recipe { return "ERR wrong-recipe" }
   @named[connection] = name
   if batch.latest() is some(at) {
