@@ -55,6 +55,8 @@ Each request is one line, and gets one line back.
 | `BATCH name recipe` | `OK new`, or `OK resumed T` if the batch has readings, the latest at time T |
 | `READ time celsius` | `OK action segment temper`, and then ` late` if the time isn't after the latest |
 | `END` | `OK`. The batch is forgotten, and its name is free |
+| `LIST` | `OK` and the first 20 batch names in byte order, each after a space |
+| `LIST name` | The same for the names after that one, which needn't be a batch's |
 
 A name is 1 to 64 printable ASCII characters, with no spaces. A time is in seconds, from 0 up. It's
 by the machine's clock, which mustn't restart during a batch, so Unix time is a good choice.

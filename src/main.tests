@@ -674,6 +674,25 @@ test "a floor by itself allows no cold time, but applies only in temper" {
   })
 }
 
+test "LIST gives 20 names at a time, in byte order" {
+  with_working_lives(() => {
+    expect send("viewer", "LIST") == "OK"
+    for number in 1..=21 {
+      expect send("A", "BATCH b{number.zero_pad(2)} bar") == "OK new"
+    }
+
+    expect send("B", "BATCH Z bar") == "OK new"
+    expect send("viewer", "LIST")
+      == "OK Z b01 b02 b03 b04 b05 b06 b07 b08 b09 b10 b11 b12 b13 b14 b15 b16 b17 b18 b19"
+    expect send("viewer", "LIST b19") == "OK b20 b21"
+    expect send("viewer", "LIST b2") == "OK b20 b21"
+
+    expect send("A", "END") == "OK"
+    expect send("viewer", "LIST b20") == "OK"
+    expect send("viewer", "LIST a b") == "ERR bad-arguments"
+  })
+}
+
 type Machine = first | second
 type BatchName = a | b
 type RecipeName = dark | milk

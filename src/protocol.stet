@@ -5,7 +5,11 @@ import ./refusal { Refusal }
 import ./rounding { read_nearest }
 import ./state { Answer }
 
-pub type Request = batch(name: Name, recipe_name: Name) | read(at: Seconds, celsius: Celsius) | end
+pub type Request =
+  | batch(name: Name, recipe_name: Name)
+  | read(at: Seconds, celsius: Celsius)
+  | end
+  | list(after: Name?)
 
 pub fn parse(line: [u8]) -> Request {
   text = line.utf8() else fail Refusal.unknown_command
@@ -13,7 +17,9 @@ pub fn parse(line: [u8]) -> Request {
     ["BATCH", name, recipe_name] => :batch(parse_name(name), parse_name(recipe_name))
     ["READ", at, celsius] => parse_read(at, celsius) else fail Refusal.bad_arguments
     ["END"] => :end
-    ["BATCH" | "READ" | "END", ..] => fail Refusal.bad_arguments
+    ["LIST"] => :list(none)
+    ["LIST", name] => :list(parse_name(name))
+    ["BATCH" | "READ" | "END" | "LIST", ..] => fail Refusal.bad_arguments
     else => fail Refusal.unknown_command
   }
 }
@@ -34,3 +40,5 @@ pub fn reading_reply(answer: Answer) -> Text {
   note = if answer.is_late { " late" } else { "" }
   "OK {answer.action.name} {answer.segment.name} {answer.temper.word}{note}"
 }
+
+pub fn list_reply(names: [Name]) -> Text { "OK" + names.map(name => " {name}").join("") }

@@ -111,6 +111,12 @@ test "END takes nothing" {
   expect parse("END b") fails :bad_arguments
 }
 
+test "LIST takes a name, or nothing" {
+  expect parse("LIST") == :list(none)
+  expect parse("LIST b") == :list("b")
+  expect parse(each("LIST a b", "LIST é", "LIST {"b".repeat(65)}")) fails :bad_arguments
+}
+
 test "anything else is an unknown command" {
   expect parse(each("", "HELLO", "batch b dark")) fails :unknown_command
   expect parse([0xff]) fails :unknown_command

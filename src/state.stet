@@ -9,6 +9,7 @@ import ./refusal { Refusal }
 import ./unsaved { Extremes }
 
 const max_batches = 100_000
+const max_listed = 20
 
 // A batch has its own copy of its recipe, so that an edit to the file can't move its limit.
 // Those that were saved without a serial number have 0, which no new batch gets.
@@ -261,4 +262,9 @@ pub fn State.end(edit self, id: BatchId) {
   }
 
   if @find(id) is not none { @batches.remove(id.name) }
+}
+
+// Returns the first names in byte order, or the first that come after `name`.
+pub fn State.names_after(self, name: Name?) -> List<Name> {
+  @batches.all().after(name).limit(max_listed).keys()
 }

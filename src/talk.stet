@@ -105,6 +105,7 @@ fn Session.respond(edit self, line: [u8], recipes: Recipes) -> Text {
           and last record returned answer
           and result == protocol.reading_reply(answer)
         :end => @batch is none and end returned _
+        :list(_) => self == old self
       }
     }
   }
@@ -126,6 +127,7 @@ fn Session.respond(edit self, line: [u8], recipes: Recipes) -> Text {
       end(@batch.take() else fail Refusal.no_batch)
       "OK"
     }
+    :list(after) => protocol.list_reply(database.state().names_after(after))
   }
 }
 
