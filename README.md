@@ -55,6 +55,7 @@ Each request is one line, and gets one line back.
 | `BATCH name recipe` | `OK new`, or `OK resumed T` if the batch has readings, the latest at time T |
 | `READ time celsius` | `OK action segment temper`, and then ` late` if the time isn't after the latest |
 | `END` | `OK`. The batch is forgotten, and its name is free |
+| `STATUS name` | `OK recipe segment temper at=T celsius=C hold=H work=W cold=K lost=L` |
 | `LIST` | `OK` and the first 20 batch names in byte order, each after a space |
 | `LIST name` | The same for the names after that one, which needn't be a batch's |
 
@@ -84,6 +85,22 @@ ended), `busy` and `not-saved` (the disk failed).
   latest, and a late one adds nothing. More than `cold_seconds` in all loses the temper, as
   `lost-cold`. Warming up gives none back.
 - Both start from 0 when the batch is next in temper.
+
+### Looking at batches
+`STATUS` and `LIST` need no `BATCH` first, and change nothing. In the reply to `STATUS`:
+- **T** and **C** are the batch's latest reading. A late one doesn't replace them.
+- **H** is the holding time that the running segment still needs. It's 0 in temper.
+- **W** and **K** are the working time and cold time that are left. They apply only in temper, W with
+  `working_seconds` and K with a `floor`.
+- **L** is the time of the reading that caused the loss now reported.
+- A value that doesn't apply or isn't known is `-`.
+
+**The answer is as of T,** so check that T is recent. A batch whose machine has gone quiet doesn't age.
+A reading that's waiting to be saved counts as if it had been, and NOTES.md says which one that is.
+An unknown name gets `ERR no-batch`.
+
+A batch that was saved before recipes had a working life has no such limits, and its C and L are `-`
+until they're known.
 
 ### Missing and late readings
 - Readings more than `max_gap_seconds` apart leave a **gap**. While melting or cooling, a gap starts

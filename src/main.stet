@@ -23,12 +23,13 @@ data Options is cli.Cli {
 
 // The store's rules can't see requests, so they'd let a dropped connection end its batch, or a new
 // request make up readings. These leave one way to do each, and its claims tie it to its request.
-claim never uses progress.Progress.after except [talk.record]
+// `look_at` has claims that it changes nothing.
+claim never uses progress.Progress.after except [talk.record, talk.look_at]
 claim never uses talk.record except [talk.Session.respond]
 claim never uses state.State.end except [talk.end]
 claim never uses talk.end except [talk.Session.respond]
 claim never uses talk.Session.respond except [talk.handle_connection]
-claim never uses Unsaved except [talk.open, talk.record, talk.end]
+claim never uses Unsaved except [talk.open, talk.record, talk.end, talk.look_at]
 
 // Nothing else removes a batch. The store's own code is let off, since it has tables of its own.
 claim never uses store.Table.remove except [

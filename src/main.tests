@@ -612,18 +612,25 @@ fn with_tempered_bar(scenario: fn()) {
   })
 }
 
+// Asks about batch x, on a connection that has sent no BATCH.
+fn look() -> Text { send("viewer", "STATUS x") }
+
 test "a batch that's too old is lost until all three segments are run again" {
   with_tempered_bar(() => {
+    expect look() == "OK bar rewarm in-temper at=500 celsius=31.5 hold=0 work=120 cold=20 lost=-"
     expect send("A", "READ 510 30") == "OK heat rewarm in-temper"
     send_range("A", 520, 620, "31.5", "OK hold rewarm in-temper")
+    expect look() == "OK bar rewarm in-temper at=620 celsius=31.5 hold=0 work=0 cold=20 lost=-"
     expect send("A", "READ 620.001 31.5") == "OK heat melt lost-age"
 
     send_range("A", 630, 920, "46", "OK hold melt lost-age")
     expect send("A", "READ 930 46") == "OK cool cool lost-age"
     send_range("A", 940, 980, "27.5", "OK hold cool lost-age")
+    expect look() == "OK bar cool lost-age at=980 celsius=27.5 hold=80 work=- cold=- lost=620.001"
     send_range("A", 990, 1050, "27.5", "OK hold cool lost-age")
     expect send("A", "READ 1060 27.5") == "OK heat rewarm lost-age"
     rewarm(1070, "lost-age")
+    expect look() == "OK bar rewarm in-temper at=1130 celsius=31.5 hold=0 work=120 cold=20 lost=-"
   })
 }
 
@@ -633,6 +640,7 @@ test "cold time builds up below the floor, and warming up gives none back" {
     expect send("A", "READ 520 28.9") == "OK heat rewarm in-temper"
     expect send("A", "READ 530 31.5") == "OK hold rewarm in-temper"
     expect send("A", "READ 540 28") == "OK heat rewarm in-temper"
+    expect look() == "OK bar rewarm in-temper at=540 celsius=28 hold=0 work=80 cold=0 lost=-"
     expect send("A", "READ 540.001 28.9999") == "OK heat melt lost-cold"
   })
 }
@@ -647,6 +655,7 @@ test "a working life outlasts a restart and an edit to the file, and late readin
     expect send("B", "BATCH x bar") == "OK resumed 512.5"
     expect send("B", "READ 512.5 28") == "OK heat rewarm in-temper late"
     expect send("B", "READ 505 20") == "OK heat rewarm in-temper late"
+    expect look() == "OK bar rewarm in-temper at=512.5 celsius=28 hold=0 work=107.5 cold=7.5 lost=-"
     expect send("B", "READ 521 28") == "OK heat melt lost-cold"
   })
 }
@@ -667,10 +676,64 @@ test "a loss is reported as the first of overshoot, gap, cold and age" {
 test "a floor by itself allows no cold time, but applies only in temper" {
   with_working_lives(() => {
     expect send("A", "BATCH x strict") == "OK new"
+    expect look() == "OK strict melt not-yet at=- celsius=- hold=300 work=- cold=- lost=-"
     melt_and_cool()
     expect send("A", "READ 440 28") == "OK heat rewarm not-yet"
     rewarm(450, "not-yet")
+    expect look() == "OK strict rewarm in-temper at=510 celsius=31.5 hold=0 work=- cold=0 lost=-"
     expect send("A", "READ 511 28.9") == "OK heat melt lost-cold"
+  })
+}
+
+test "a late overshoot gives the loss its time, but isn't the latest reading, even after a restart" {
+  with_tempered_bar(() => {
+    send_range("A", 510, 600, "31.5", "OK hold rewarm in-temper")
+    expect send("A", "READ 595 34") == "OK heat melt lost-overshoot late"
+    lost = "OK bar melt lost-overshoot at=600 celsius=31.5 hold=300 work=- cold=- lost=595"
+    expect look() == lost
+
+    power_loss()
+    start([])
+    expect send("B", "STATUS x") == lost
+  })
+}
+
+test "a plain recipe has no working life, and looking keeps a connection's batch and time" {
+  with_working_lives(() => {
+    expect send("A", "BATCH y bar") == "OK new"
+    temper_slowly("plain")
+    send_range("A", 510, 1000, "18", "OK heat rewarm in-temper")
+    expect send("A", "STATUS x")
+      == "OK plain rewarm in-temper at=1000 celsius=18 hold=0 work=- cold=- lost=-"
+    expect send("A", "STATUS y")
+      == "OK bar melt not-yet at=- celsius=- hold=300 work=- cold=- lost=-"
+    expect send("A", "READ 969 31.5") == "OK heat melt lost-gap late"
+    expect send("A", "STATUS z") == "ERR no-batch"
+  })
+}
+
+test "STATUS counts an overshoot that couldn't be saved, and neither saves it nor drops it" {
+  with_tempered_bar(() => {
+    lost = "OK bar melt lost-overshoot at=510 celsius=34 hold=300 work=- cold=- lost=510"
+    set_disk_fault(:full)
+    expect send("A", "READ 510 34") == "ERR not-saved"
+    set_disk_fault(:ok)
+    expect look() == lost
+    expect look() == lost
+    expect send("B", "BATCH x bar") == "OK resumed 500"
+    expect send("B", "READ 520 31.5") == "OK heat melt lost-overshoot"
+  })
+}
+
+test "STATUS shows an overshoot from when it arrives, while the disk is slow or failing" {
+  with_tempered_bar(() => {
+    set_disk_fault(each(:slow(1s), :full, :error))
+    _ = write_bytes("A", "READ 510 34\n", 10ms)
+    for _ in 0..20 {
+      expect look()
+        == "OK bar melt lost-overshoot at=510 celsius=34 hold=300 work=- cold=- lost=510"
+      expect send("viewer", "LIST") == "OK x"
+    }
   })
 }
 

@@ -24,10 +24,13 @@ pub type Action = heat | cool | hold
 pub type Progress {
   pub readonly segment: Segment = :melt,
   pub readonly temper: Temper = :not_yet,
-  pub readonly latest: Seconds? = none,       // The highest timestamp so far.
-  pub readonly held_since: Seconds? = none,   // When the current stay in the band began.
+  pub readonly latest: Seconds? = none,  // The highest timestamp so far.
+  pub readonly held_since: Seconds? = none,  // When the current stay in the band began.
   pub readonly tempered_at: Seconds? = none,  // When the batch came into temper.
-  pub readonly cold_time: Seconds = 0,        // How long it has been below the floor since then.
+  pub readonly cold_time: Seconds = 0,  // How long it has been below the floor since then.
+  // A batch that was saved without these two has none until a reading sets them.
+  pub readonly celsius: Celsius? = none,  // The temperature at `latest`.
+  pub readonly lost_at: Seconds? = none,  // The time of the reading that caused the reported loss.
 }
   claim if @temper is :in_temper { @segment is :rewarm }
   claim if @temper is not :in_temper { @tempered_at is none and @cold_time == 0 }
@@ -136,6 +139,16 @@ pub fn Progress.after(self, recipe: Recipe, reading: Reading) -> Progress {
   }
 
   claim if is_new { result.latest == reading.at } else { result.latest == @latest }
+  claim if is_new { result.celsius == reading.celsius } else { result.celsius == @celsius }
+
+  // The time of a loss is kept for as long as that loss is reported.
+  claim if is_lost {
+    result.lost_at == reading.at
+  } else if result.temper == @temper {
+    result.lost_at == @lost_at
+  } else {
+    result.lost_at is none
+  }
 
   // Age and cold time start from 0 as the batch comes into temper, and none is given back after
   // that.
@@ -160,7 +173,12 @@ pub fn Progress.after(self, recipe: Recipe, reading: Reading) -> Progress {
   claim if not is_new and is_in_band and (reading.known else 0) <= reading.at { result == self }
 
   is_late = @is_late(reading)
-  seen = if is_late { self } else { Progress { ..self, latest: reading.at } }
+  seen = if is_late {
+    self
+  } else {
+    Progress { ..self, latest: reading.at, celsius: reading.celsius }
+  }
+
   if @loss(recipe, reading) is some(temper) {
     return Progress {
       ..seen,
@@ -169,6 +187,7 @@ pub fn Progress.after(self, recipe: Recipe, reading: Reading) -> Progress {
       held_since: none,
       tempered_at: none,
       cold_time: 0,
+      lost_at: reading.at,
     }
   }
 
@@ -193,7 +212,13 @@ pub fn Progress.after(self, recipe: Recipe, reading: Reading) -> Progress {
   match @segment {
     :melt => Progress { ..seen, segment: :cool, held_since: none }
     :cool => Progress { ..seen, segment: :rewarm, held_since: none }
-    :rewarm => Progress { ..seen, temper: :in_temper, held_since, tempered_at: reading.at }
+    :rewarm => Progress {
+      ..seen,
+      temper: :in_temper,
+      held_since,
+      tempered_at: reading.at,
+      lost_at: none,
+    }
   }
 }
 

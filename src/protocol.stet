@@ -4,11 +4,13 @@ import ./recipe { Celsius, Seconds, Thousandths }
 import ./refusal { Refusal }
 import ./rounding { read_nearest }
 import ./state { Answer }
+import ./status { Status }
 
 pub type Request =
   | batch(name: Name, recipe_name: Name)
   | read(at: Seconds, celsius: Celsius)
   | end
+  | status(name: Name)
   | list(after: Name?)
 
 pub fn parse(line: [u8]) -> Request {
@@ -17,9 +19,10 @@ pub fn parse(line: [u8]) -> Request {
     ["BATCH", name, recipe_name] => :batch(parse_name(name), parse_name(recipe_name))
     ["READ", at, celsius] => parse_read(at, celsius) else fail Refusal.bad_arguments
     ["END"] => :end
+    ["STATUS", name] => :status(parse_name(name))
     ["LIST"] => :list(none)
     ["LIST", name] => :list(parse_name(name))
-    ["BATCH" | "READ" | "END" | "LIST", ..] => fail Refusal.bad_arguments
+    ["BATCH" | "READ" | "END" | "STATUS" | "LIST", ..] => fail Refusal.bad_arguments
     else => fail Refusal.unknown_command
   }
 }
@@ -32,8 +35,7 @@ fn parse_read(at: Str, celsius: Str) -> Request? {
 
 // `latest` tells a machine that has reconnected where to carry on from.
 pub fn batch_reply(latest: Seconds?) -> Text {
-  at = latest else return "OK new"
-  "OK resumed {at.text().without_trailing_zeros()}"
+  if latest is none { "OK new" } else { "OK resumed {number_text(latest)}" }
 }
 
 pub fn reading_reply(answer: Answer) -> Text {
@@ -41,4 +43,17 @@ pub fn reading_reply(answer: Answer) -> Text {
   "OK {answer.action.name} {answer.segment.name} {answer.temper.word}{note}"
 }
 
+pub fn status_reply(status: Status) -> Text {
+  progress = status.progress
+  "OK {status.recipe_name} {progress.segment.name} {progress.temper.word}"
+    + " at={number_text(progress.latest)} celsius={number_text(progress.celsius)}"
+    + " hold={number_text(status.hold_needed)} work={number_text(status.work_left)}"
+    + " cold={number_text(status.cold_left)} lost={number_text(progress.lost_at)}"
+}
+
 pub fn list_reply(names: [Name]) -> Text { "OK" + names.map(name => " {name}").join("") }
+
+fn number_text<D: Decimal>(number: D?) -> Text {
+  value = number else return "-"
+  value.text().without_trailing_zeros()
+}

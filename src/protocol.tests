@@ -111,6 +111,11 @@ test "END takes nothing" {
   expect parse("END b") fails :bad_arguments
 }
 
+test "STATUS takes a name" {
+  expect parse("STATUS b") == :status("b")
+  expect parse(each("STATUS", "STATUS a b", "STATUS é")) fails :bad_arguments
+}
+
 test "LIST takes a name, or nothing" {
   expect parse("LIST") == :list(none)
   expect parse("LIST b") == :list("b")

@@ -6,6 +6,7 @@ import ./name { BatchId, Name }
 import ./progress { Action, Progress, Reading, Temper }
 import ./recipe { Recipe, Recipes, Seconds, Segment }
 import ./refusal { Refusal }
+import ./status { Status }
 import ./unsaved { Extremes }
 
 const max_batches = 100_000
@@ -262,6 +263,40 @@ pub fn State.end(edit self, id: BatchId) {
   }
 
   if @find(id) is not none { @batches.remove(id.name) }
+}
+
+pub fn State.id_of(self, name: Name) -> BatchId? {
+  BatchId { name, serial: try @batches.get(name)?.serial }
+}
+
+// Shows the batch as it would be if the reading that's waiting had been saved.
+pub fn State.status(self, id: BatchId, unsaved: Extremes?) -> Status {
+  spec found = @find(id)
+  claim succeeds == (found is not none)
+  claim if succeeds and found is some(saved) and unsaved is none {
+    result == Status(saved.recipe_name, saved.recipe, saved.progress)
+  }
+
+  // An overshoot counts whether it has been saved or not.
+  claim if succeeds and result.progress.temper is :in_temper and found is some(saved) {
+    saved.progress.segment is :rewarm
+      and not (unsaved is some(extremes) and extremes.hottest.celsius > saved.recipe.limit)
+  }
+
+  // A reading that isn't saved never puts a batch in temper.
+  claim if succeeds and result.progress.temper is :in_temper {
+    found?.progress.temper == Temper.in_temper
+  }
+
+  batch = @find(id) else fail Refusal.no_batch
+  target = batch.recipe.target(batch.progress.segment)
+  caught_up = if unsaved?.outside(target) is some(stray) {
+    batch.progress.after(batch.recipe, stray)
+  } else {
+    batch.progress
+  }
+
+  Status(batch.recipe_name, batch.recipe, caught_up)
 }
 
 // Returns the first names in byte order, or the first that come after `name`.

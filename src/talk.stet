@@ -11,6 +11,7 @@ import ./protocol
 import ./recipe { Recipes, Seconds }
 import ./refusal { Refusal }
 import ./state { Answer, Opened, State, database }
+import ./status { Status }
 import ./unsaved { Unsaved }
 
 const max_line_size = 256
@@ -105,6 +106,9 @@ fn Session.respond(edit self, line: [u8], recipes: Recipes) -> Text {
           and last record returned answer
           and result == protocol.reading_reply(answer)
         :end => @batch is none and end returned _
+        :status(name) => self == old self
+          and last look_at(name) returned status
+          and result == protocol.status_reply(status)
         :list(_) => self == old self
       }
     }
@@ -127,6 +131,7 @@ fn Session.respond(edit self, line: [u8], recipes: Recipes) -> Text {
       end(@batch.take() else fail Refusal.no_batch)
       "OK"
     }
+    :status(name) => protocol.status_reply(look_at(name))
     :list(after) => protocol.list_reply(database.state().names_after(after))
   }
 }
@@ -196,6 +201,24 @@ fn end(id: BatchId) {
 
   database.change(rules.no_caller(), (state, _) => state.end(id))
   Unsaved.forget(id)
+}
+
+// Nothing here waits, so a reading can't be missed as it goes from the unsaved ones to the store.
+fn look_at(name: Name) -> Status {
+  // Looking changes nothing, either on disk or in memory.
+  claim never uses saved_state.Store except [saved_state.Database.state]
+  claim never uses Unsaved except [Unsaved.waiting]
+
+  // The answer is about the batch of that name, with what's waiting to be saved for it.
+  claim before State.status(_, batch, waiting) {
+    batch.name == name and Unsaved.waiting(batch) returned waiting
+  }
+
+  claim if succeeds { State.status returned result }
+
+  state = database.state()
+  id = state.id_of(name) else fail Refusal.no_batch
+  state.status(id, Unsaved.waiting(id))
 }
 
 // The listener calls this whenever a connection ends, unless handle_connection returned normally.

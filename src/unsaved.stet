@@ -5,7 +5,7 @@ import ./name { BatchId }
 import ./progress { Reading }
 import ./recipe { Target }
 
-pub shared port Unsaved = Readings { note, mark_saved, forget }
+pub shared port Unsaved = Readings { waiting, note, mark_saved, forget }
 
 // These two stand for any number of readings. If one of those left a band, so did one of these.
 pub type Extremes { pub readonly coolest: Reading, pub readonly hottest: Reading }
@@ -29,6 +29,8 @@ pub fn Extremes.outside(self, target: Target) -> Reading? {
 pub type Readings { extremes: Map<BatchId, Extremes> = Map() }
 
 pub fn Readings.new() -> Readings { Readings {} }
+
+pub fn Readings.waiting(self, id: BatchId) -> Extremes? { @extremes.get(id) }
 
 // Returns the extremes of the batch's unsaved readings, counting this one.
 pub fn Readings.note(edit self, id: BatchId, reading: Reading) -> Extremes {
