@@ -737,6 +737,74 @@ test "STATUS shows an overshoot from when it arrives, while the disk is slow or 
   })
 }
 
+// Sends a reading for batch x while the disk is full, and then reconnects.
+fn fail_to_save(reading: Str) {
+  set_disk_fault(:full)
+  expect send("A", "READ {reading}") == "ERR not-saved"
+  set_disk_fault(:ok)
+  expect send("A", "BATCH x bar").starts_with("OK resumed")
+}
+
+test "no warmer or cooler reading hides an unsaved one that's too cold or too old" {
+  (celsius, word) = each(("28", "lost-cold"), ("31.5", "lost-age"))
+  other = each("610 32.5", "610 20", "595 20")
+  with_tempered_bar(() => {
+    send_range("A", 510, 600, "31.5", "OK hold rewarm in-temper")
+    lost = "OK bar melt {word} at=625 celsius={celsius} hold=300 work=- cold=- lost=625"
+    fail_to_save("625 {celsius}")
+    expect look() == lost
+    fail_to_save(other)
+    expect look() == lost
+    expect send("A", "READ {other}").starts_with("OK heat melt {word}")
+    expect look().ends_with("lost=625")
+  })
+}
+
+test "of several unsaved readings that are cold or too old, the latest is the one that waits" {
+  with_tempered_bar(() => {
+    send_range("A", 510, 600, "31.5", "OK hold rewarm in-temper")
+    fail_to_save("610 20")
+    fail_to_save("625 28")
+    expect look() == "OK bar melt lost-cold at=625 celsius=28 hold=300 work=- cold=- lost=625"
+    fail_to_save("626 32.5")
+    expect look() == "OK bar melt lost-age at=626 celsius=32.5 hold=300 work=- cold=- lost=626"
+    expect send("A", "READ 627 19") == "OK heat melt lost-age"
+  })
+}
+
+test "unsaved cold time counts once, whether or not the reading is sent again" {
+  with_tempered_bar(() => {
+    expect send("B", "BATCH x bar") == "OK resumed 500"
+    expect send("A", "READ 505 31.5") == "OK hold rewarm in-temper"
+    fail_to_save("510 -0.5")
+    expect look() == "OK bar rewarm in-temper at=510 celsius=-0.5 hold=0 work=110 cold=15 lost=-"
+
+    if each(true, false) {
+      expect send("B", "READ 510 -0.5") == "OK heat rewarm in-temper"
+    }
+
+    expect send("B", "READ 520 32.5") == "OK cool rewarm in-temper"
+    expect look() == "OK bar rewarm in-temper at=520 celsius=32.5 hold=0 work=100 cold=15 lost=-"
+  })
+}
+
+test "an unsaved overshoot comes before unsaved cold, which isn't kept for the next run" {
+  with_tempered_bar(() => {
+    fail_to_save("500 34")
+    fail_to_save("9000 20")
+    expect look()
+      == "OK bar melt lost-overshoot at=500 celsius=31.5 hold=300 work=- cold=- lost=500"
+
+    expect send("A", "READ 505 31.5") == "OK heat melt lost-overshoot"
+    send_range("A", 510, 800, "46", "OK hold melt lost-overshoot")
+    expect send("A", "READ 810 46") == "OK cool cool lost-overshoot"
+    send_range("A", 820, 930, "27.5", "OK hold cool lost-overshoot")
+    expect send("A", "READ 940 27.5") == "OK heat rewarm lost-overshoot"
+    rewarm(950, "lost-overshoot")
+    expect look() == "OK bar rewarm in-temper at=1010 celsius=31.5 hold=0 work=120 cold=20 lost=-"
+  })
+}
+
 test "LIST gives 20 names at a time, in byte order" {
   with_working_lives(() => {
     expect send("viewer", "LIST") == "OK"

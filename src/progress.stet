@@ -9,6 +9,10 @@ import ./recipe { Celsius, Recipe, Seconds, Segment, Target, Thousandths }
 // the reading's own connection knew of when it arrived.
 pub data Reading { at: Seconds, celsius: Celsius, known: Seconds? }
 
+pub fn Reading.is_copy_of(self, other: Reading) -> Bool {
+  @at == other.at and @celsius == other.celsius
+}
+
 // A loss is reported until the batch is in temper again.
 pub table Temper | word: Str {
   not_yet        | "not-yet"
@@ -77,6 +81,11 @@ fn Progress.is_too_old(self, recipe: Recipe, reading: Reading) -> Bool {
     and @tempered_at is some(tempered_at)
     and recipe.working_seconds is some(working_seconds)
     and reading.at - tempered_at > working_seconds
+}
+
+// A reading wears a batch if it adds cold time, or is past the working time.
+pub fn Progress.is_worn_by(self, recipe: Recipe, reading: Reading) -> Bool {
+  @cold_added(recipe, reading) > 0 or @is_too_old(recipe, reading)
 }
 
 // The first reason for which a reading loses the temper, if it has any.
@@ -219,6 +228,22 @@ pub fn Progress.after(self, recipe: Recipe, reading: Reading) -> Progress {
       tempered_at: reading.at,
       lost_at: none,
     }
+  }
+}
+
+// Of several readings that wear a batch, the latest can stand for the others.
+pub proof fn the_latest_wears_most(
+  start: Progress,
+  recipe: Recipe,
+  earlier: Reading,
+  later: Reading,
+) {
+  require start.is_worn_by(recipe, earlier), start.is_worn_by(recipe, later), earlier.at <= later.at
+  require earlier.celsius <= recipe.limit
+
+  claim if start.after(recipe, later).temper is :in_temper {
+    start.after(recipe, earlier).temper is :in_temper
+      and start.after(recipe, earlier).cold_time <= start.after(recipe, later).cold_time
   }
 }
 

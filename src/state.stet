@@ -196,12 +196,33 @@ fn State.record(edit self, name: Name, reading: Reading) -> Answer {
   }
 }
 
-// Records a reading. If the batch's unsaved ones left the band, one that did is recorded first.
+pub fn State.is_worn_by(self, id: BatchId, reading: Reading) -> Bool {
+  @find(id) is some(batch) and batch.progress.is_worn_by(batch.recipe, reading)
+}
+
+// Returns the one unsaved reading that counts against the batch, if any does.
+fn Batch.stray(self, unsaved: Extremes?, wearing: Reading?) -> Reading? {
+  spec is_over_limit = unsaved is some(extremes) and extremes.hottest.celsius > @recipe.limit
+  spec is_worn = wearing is some(reading) and @progress.is_worn_by(@recipe, reading)
+  spec band = progress.target_of(@recipe, @progress.segment)
+  claim result == if is_worn and not is_over_limit { wearing } else { unsaved?.outside(band) }
+
+  outside = unsaved?.outside(@recipe.target(@progress.segment))
+  if outside is some(reading) and reading.celsius > @recipe.limit { return outside }
+  if wearing is some(reading) and @progress.is_worn_by(@recipe, reading) {
+    wearing
+  } else {
+    outside
+  }
+}
+
+// Records a reading. If an unsaved one counts against the batch, that's recorded first.
 pub fn State.record_with_unsaved(
   edit self,
   id: BatchId,
   reading: Reading,
   unsaved: Extremes,
+  wearing: Reading?,
 ) -> Answer {
   // A reading for a batch that has ended doesn't reach a later one of that name.
   spec name = id.name
@@ -209,8 +230,8 @@ pub fn State.record_with_unsaved(
   claim succeeds == (found is not none)
   claim if found is none { @batches.get(name) == (old @batches).get(name) }
   claim if found is some(before) {
-    band = progress.target_of(before.recipe, before.progress.segment)
-    caught_up = if unsaved.outside(band) is some(stray) and stray != reading {
+    caught_up = if before.stray(unsaved, wearing) is some(stray)
+        and (stray.at != reading.at or stray.celsius != reading.celsius) {
       before.progress.after(before.recipe, stray)
     } else {
       before.progress
@@ -247,10 +268,34 @@ pub fn State.record_with_unsaved(
     }
   }
 
+  // And so do age and cold time.
+  claim if found is some(before) and @batches.get(name) is some(saved) {
+    allows_for_wear(before, wearing, saved.progress)
+  }
+
   batch = @find(id) else fail Refusal.no_batch
-  target = batch.recipe.target(batch.progress.segment)
-  if unsaved.outside(target) is some(stray) and stray != reading { _ = @record(id.name, stray) }
+  if batch.stray(unsaved, wearing) is some(stray) and not stray.is_copy_of(reading) {
+    _ = @record(id.name, stray)
+  }
+
   @record(id.name, reading)
+}
+
+// If the batch is still in temper, the unsaved reading isn't too old, and its cold time has
+// counted.
+spec fn allows_for_wear(saved: Batch, wearing: Reading?, now: Progress) -> Bool {
+  (recipe, was) = (saved.recipe, saved.progress)
+  (some(reading), some(latest)) = (wearing, was.latest) else return true
+  if was.temper is not :in_temper or now.temper is not :in_temper or reading.at <= latest {
+    return true
+  }
+
+  is_too_old = was.tempered_at is some(at)
+    and recipe.working_seconds is some(allowed)
+    and reading.at - at > allowed
+  is_cold = recipe.floor is some(floor) and reading.celsius < floor
+  has_counted = now.cold_time - was.cold_time >= reading.at - latest
+  not is_too_old and (not is_cold or (has_counted and now.cold_time <= recipe.cold_seconds))
 }
 
 // A later batch of the same name starts from the beginning, so this can't put one in temper.
@@ -270,17 +315,22 @@ pub fn State.id_of(self, name: Name) -> BatchId? {
 }
 
 // Shows the batch as it would be if the reading that's waiting had been saved.
-pub fn State.status(self, id: BatchId, unsaved: Extremes?) -> Status {
+pub fn State.status(self, id: BatchId, unsaved: Extremes?, wearing: Reading?) -> Status {
   spec found = @find(id)
   claim succeeds == (found is not none)
-  claim if succeeds and found is some(saved) and unsaved is none {
-    result == Status(saved.recipe_name, saved.recipe, saved.progress)
+  claim if succeeds and found is some(saved) {
+    shown = match saved.stray(unsaved, wearing) {
+      some(stray) => saved.progress.after(saved.recipe, stray)
+      none => saved.progress
+    }
+
+    result == Status(saved.recipe_name, saved.recipe, shown)
+      and allows_for_wear(saved, wearing, result.progress)
   }
 
   // An overshoot counts whether it has been saved or not.
   claim if succeeds and result.progress.temper is :in_temper and found is some(saved) {
-    saved.progress.segment is :rewarm
-      and not (unsaved is some(extremes) and extremes.hottest.celsius > saved.recipe.limit)
+    not (unsaved is some(extremes) and extremes.hottest.celsius > saved.recipe.limit)
   }
 
   // A reading that isn't saved never puts a batch in temper.
@@ -289,8 +339,7 @@ pub fn State.status(self, id: BatchId, unsaved: Extremes?) -> Status {
   }
 
   batch = @find(id) else fail Refusal.no_batch
-  target = batch.recipe.target(batch.progress.segment)
-  caught_up = if unsaved?.outside(target) is some(stray) {
+  caught_up = if batch.stray(unsaved, wearing) is some(stray) {
     batch.progress.after(batch.recipe, stray)
   } else {
     batch.progress

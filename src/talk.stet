@@ -155,16 +155,28 @@ fn open(name: Name, recipe_name: Name, recipes: Recipes) -> Opened {
 
 fn record(id: BatchId, reading: Reading) -> Answer {
   // A reading is noted before its save is tried, and what's noted is saved with it.
-  claim before State.record_with_unsaved(_, batch, arrived, waiting) {
-    batch == id and arrived == reading and Unsaved.note(id, reading) returned waiting
+  claim before State.record_with_unsaved(_, batch, arrived, waiting, worn_by) {
+    batch == id
+      and arrived == reading
+      and Unsaved.note(id, reading) returned waiting
+      and Unsaved.wearing(id) returned worn_by
   }
 
   claim before saved_state.Database.change { Unsaved.note(id, reading) called }
+  claim before saved_state.Database.change {
+    State.is_worn_by(_, id, reading) returned false or Unsaved.note_wearing(id, reading) called
+  }
 
   // It's let go only once it's on disk, or its batch is gone.
   claim before Unsaved.mark_saved(batch, saved) {
     batch == id
       and Unsaved.note(id, reading) returned saved
+      and saved_state.Database.change returned _
+  }
+
+  claim before Unsaved.mark_wearing_saved(batch, saved) {
+    batch == id
+      and (saved == reading or Unsaved.wearing(id) returned some(saved))
       and saved_state.Database.change returned _
   }
 
@@ -177,15 +189,21 @@ fn record(id: BatchId, reading: Reading) -> Answer {
   claim if succeeds { State.record_with_unsaved returned result }
 
   extremes = Unsaved.note(id, reading)
+  wearing = Unsaved.wearing(id)  // This comes first, or the new reading could take its place.
+  is_wearing = database.state().is_worn_by(id, reading)
+  if is_wearing { Unsaved.note_wearing(id, reading) }
+
   answer = database.change(
     rules.no_caller(),
-    (state, _) => state.record_with_unsaved(id, reading, extremes),
+    (state, _) => state.record_with_unsaved(id, reading, extremes, wearing),
   ) catch Refusal(refusal) {
     Unsaved.forget(id)  // Another connection has ended the batch.
     fail refusal
   }
 
   Unsaved.mark_saved(id, extremes)
+  if wearing is some(earlier) { Unsaved.mark_wearing_saved(id, earlier) }
+  if is_wearing { Unsaved.mark_wearing_saved(id, reading) }
   answer
 }
 
@@ -207,18 +225,20 @@ fn end(id: BatchId) {
 fn look_at(name: Name) -> Status {
   // Looking changes nothing, either on disk or in memory.
   claim never uses saved_state.Store except [saved_state.Database.state]
-  claim never uses Unsaved except [Unsaved.waiting]
+  claim never uses Unsaved except [Unsaved.waiting, Unsaved.wearing]
 
   // The answer is about the batch of that name, with what's waiting to be saved for it.
-  claim before State.status(_, batch, waiting) {
-    batch.name == name and Unsaved.waiting(batch) returned waiting
+  claim before State.status(_, batch, waiting, worn_by) {
+    batch.name == name
+      and Unsaved.waiting(batch) returned waiting
+      and Unsaved.wearing(batch) returned worn_by
   }
 
   claim if succeeds { State.status returned result }
 
   state = database.state()
   id = state.id_of(name) else fail Refusal.no_batch
-  state.status(id, Unsaved.waiting(id))
+  state.status(id, Unsaved.waiting(id), Unsaved.wearing(id))
 }
 
 // The listener calls this whenever a connection ends, unless handle_connection returned normally.

@@ -1,11 +1,19 @@
 // What's known of each batch's readings that have arrived but aren't known to be on disk. A failed
 // save closes the connection, so without this, reconnecting would clear an overshoot that it held,
-// or hide that the batch left its band.
+// hide that the batch left its band, or give back some of its working life.
 import ./name { BatchId }
 import ./progress { Reading }
 import ./recipe { Target }
 
-pub shared port Unsaved = Readings { waiting, note, mark_saved, forget }
+pub shared port Unsaved = Readings {
+  waiting,
+  note,
+  mark_saved,
+  wearing,
+  note_wearing,
+  mark_wearing_saved,
+  forget,
+}
 
 // These two stand for any number of readings. If one of those left a band, so did one of these.
 pub type Extremes { pub readonly coolest: Reading, pub readonly hottest: Reading }
@@ -26,7 +34,12 @@ pub fn Extremes.outside(self, target: Target) -> Reading? {
   none
 }
 
-pub type Readings { extremes: Map<BatchId, Extremes> = Map() }
+pub type Readings {
+  extremes: Map<BatchId, Extremes> = Map(),
+  // Age and cold time go by a reading's time, so the extremes can't stand for those that wear a
+  // batch.
+  latest_wearing: Map<BatchId, Reading> = Map(),
+}
 
 pub fn Readings.new() -> Readings { Readings {} }
 
@@ -79,11 +92,44 @@ spec fn is_kept(kept: Extremes?, reading: Reading) -> Bool {
   kept?.coolest == reading or kept?.hottest == reading
 }
 
+pub fn Readings.wearing(self, id: BatchId) -> Reading? { @latest_wearing.get(id) }
+
+pub fn Readings.note_wearing(edit self, id: BatchId, reading: Reading) {
+  spec earlier = (old self).wearing(id)
+  claim @wearing(id) == reading or @wearing(id) == earlier
+  claim @wearing(id)?.at == max(reading.at, earlier?.at else 0)
+  claim every other: BatchId {
+    if other != id { @wearing(other) == (old self).wearing(other) }
+  }
+
+  if @wearing(id) is some(kept) and kept.at >= reading.at { return }
+  @latest_wearing[id] = reading
+}
+
+// Another connection may have noted a later reading meanwhile, and that one stays.
+pub fn Readings.mark_wearing_saved(edit self, id: BatchId, saved: Reading) {
+  claim every batch: BatchId {
+    earlier = (old self).wearing(batch)
+    if batch == id and earlier == saved {
+      @wearing(batch) is none
+    } else {
+      @wearing(batch) == earlier
+    }
+  }
+
+  if @wearing(id) == saved { _ = @latest_wearing.swap_remove(id) }
+}
+
 pub fn Readings.forget(edit self, id: BatchId) {
-  claim not @extremes.has(id)
+  claim not @extremes.has(id) and @wearing(id) is none
   claim every other: BatchId {
     if other != id { @extremes.get(other) == (old @extremes).get(other) }
   }
 
+  claim every other: BatchId {
+    if other != id { @wearing(other) == (old self).wearing(other) }
+  }
+
+  _ = @latest_wearing.swap_remove(id)
   _ = @extremes.swap_remove(id)
 }
