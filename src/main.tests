@@ -805,6 +805,25 @@ test "an unsaved overshoot comes before unsaved cold, which isn't kept for the n
   })
 }
 
+test "cold time counts once when two connections send it at the same time, while a third looks" {
+  with_short_life(() => {
+    temper("old")
+    expect send("new", "BATCH b dark") == "OK resumed 80"
+    backlog = "READ 85 28\nREAD 90 33\nREAD 95 27"
+    simulate(only: [], () => {
+      (_, _, status) = tasks.all(
+        () => send("old", backlog),
+        () => send("new", backlog),
+        () => send("viewer", "STATUS b"),
+      )
+      expect status.starts_with("OK dark rewarm in-temper")
+    })
+
+    expect send("viewer", "STATUS b")
+      == "OK dark rewarm in-temper at=95 celsius=27 hold=0 work=30 cold=0 lost=-"
+  })
+}
+
 test "LIST gives 20 names at a time, in byte order" {
   with_working_lives(() => {
     expect send("viewer", "LIST") == "OK"
@@ -857,6 +876,8 @@ type Step =
   | read_unsaved(Machine, Pause, Since, Heat)
   | hold_band(Machine)
   | end(Machine)
+  | status(Machine, BatchName)
+  | list(Machine, BatchName?)
   | reconnect(Machine)
   | cut_power
 
@@ -920,6 +941,15 @@ fn take_step(edit plain: model.Server, step: Step) {
       expected = plain.end(machine.name)
       compare(edit plain, machine, "END", expected)
     }
+    :status(machine, name) => {
+      expected = plain.status(name.name)
+      compare(edit plain, machine, "STATUS {name.name}", expected)
+    }
+    :list(machine, name) => {
+      after = name?.name else ""
+      expected = plain.list(after)
+      compare(edit plain, machine, "LIST {after}", expected)
+    }
     :reconnect(machine) => {
       close(machine.name)
       plain.hang_up(machine.name)
@@ -941,6 +971,7 @@ fn compare_steps(life: model.Life, segments_run: SegmentCount, steps: [Step]) {
   for step in steps { take_step(edit plain, step) }
 
   // This shows whatever the last steps did to the batches.
+  for name in BatchName.all { take_step(edit plain, :status(:first, name)) }
   for machine in Machine.all {
     take_step(edit plain, :read(machine, :usual, :latest, :working))
   }
@@ -959,6 +990,37 @@ fn with_short_life(scenario: fn()) {
 
 test "the server agrees with the model about a short working life" (steps: Steps) {
   with_short_life(() => compare_steps(short_life, 3, steps))
+}
+
+// None of these is an overshoot, and few leave a gap, so a batch usually lasts until it's worn out.
+data Wear { seconds: WearSeconds, celsius: WearCelsius, is_saved: Bool }
+type WearSeconds = Int where -3 <= it <= 12
+type WearCelsius = Int where 27 <= it <= 33
+type Wears = List<Wear> where 4 <= it.size <= 14
+
+test "STATUS agrees with the model as a batch wears out, and no loss by cold or age is undone" (
+  wears: Wears,
+) {
+  with_short_life(() => {
+    var plain = model.Server { life: short_life }
+    for _ in 0..3 { take_step(edit plain, :hold_band(:first)) }
+
+    var at = plain.batch_of("first")?.latest() else panic("the batch has had readings")
+    var is_worn_out = false
+    for wear in wears {
+      at += wear.seconds
+      set_disk_fault(if wear.is_saved { :ok } else { :full }, optional: true)
+      expected = plain.read("first", model.Reading { at, celsius: wear.celsius }, not wear.is_saved)
+      compare(edit plain, :first, "READ {at} {wear.celsius}", expected)
+      set_disk_fault(:ok)
+      if not wear.is_saved { compare_batch(edit plain, :first, "b", "dark") }
+
+      status = send("viewer", "STATUS b")
+      expect status == plain.status("b")
+      expect not (is_worn_out and status.contains("in-temper"))
+      if status.contains("lost-cold") or status.contains("lost-age") { is_worn_out = true }
+    }
+  })
 }
 
 // Names batch b, and returns the time that the connection is told.

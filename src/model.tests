@@ -28,6 +28,8 @@ pub data Batch {
   stay: List<Int> = [],         // the times that count toward the running segment's hold
   working: List<Reading> = [],  // the reading that put it in temper, and the new ones since
   unsaved: List<Sent> = [],
+  celsius: Int? = none,
+  lost_at: Int? = none,
 }
 
 pub fn Batch.latest(self) -> Int? { @times.max() }
@@ -56,6 +58,7 @@ fn Batch.read(edit self, sent: Sent) -> Text {
   }
 
   @times.push(reading.at)
+  if not is_late { @celsius = reading.celsius }
   if @temper == "in-temper" and not is_late { @working.push(reading) }
 
   causes: List<(Text, Bool)> = [
@@ -68,6 +71,7 @@ fn Batch.read(edit self, sent: Sent) -> Text {
   (name, low, high, hold) = segments[@segment]
   if name == "rewarm" and causes.first_where(cause => cause.1) is some((word, _)) {
     @temper = "lost-{word}"
+    @lost_at = reading.at
     @working.clear()
     @segment = 0
     @stay.clear()
@@ -84,6 +88,39 @@ fn Batch.read(edit self, sent: Sent) -> Text {
 
   "OK {steering(@segment, reading.celsius)} {@temper}{if is_late { " late" } else { "" }}"
 }
+
+fn Batch.is_cold_or_old(self, reading: Reading) -> Bool {
+  first = @working.first() else return false
+  is_cold = @life.floor is some(floor) and reading.celsius < floor
+  is_old = @life.working is some(working) and reading.at - first.at > working
+  (is_cold or is_old) and @times.all(at => at < reading.at)
+}
+
+// The unsaved reading that counts, by the list in NOTES.md. `next` has the next reading, if any.
+fn Batch.waiting(self, next: List<Sent>) -> Sent? {
+  (name, low, high, _) = segments[@segment]
+  candidates = @unsaved + next
+  above = candidates.filter(s => s.reading.celsius > high).sorted_by(s => s.reading.celsius)
+  below = candidates.filter(s => s.reading.celsius < low).sorted_by(s => -s.reading.celsius)
+  overshoots = above.filter(s => name == "rewarm" and s.reading.celsius > limit)
+  cold_or_old = @unsaved.filter(s => @is_cold_or_old(s.reading)).sorted_by(s => -s.reading.at)
+  overshoots.last() else cold_or_old.first() else above.last() else below.last()
+}
+
+fn Batch.status(take self) -> Text {
+  if @waiting([]) is some(sent) { _ = @read(sent) }
+
+  (name, _, _, full_hold) = segments[@segment]
+  is_in_temper = @temper == "in-temper"
+  hold = if is_in_temper { 0 } else { full_hold - (@stay.last() else 0) + (@stay.first() else 0) }
+  work = if is_in_temper { shown(@life.working.map(working => working - @age())) } else { "-" }
+  cold = if is_in_temper { shown(@life.floor.map(_ => @life.cold - @cold_time())) } else { "-" }
+  lost = if @temper.starts_with("lost") { shown(@lost_at) } else { "-" }
+  "OK {@recipe} {name} {@temper} at={shown(@latest())} celsius={shown(@celsius)}"
+    + " hold={hold} work={work} cold={cold} lost={lost}"
+}
+
+fn shown(number: Int?) -> Text { number.map(value => "{value}") else "-" }
 
 fn steering(segment: Int, celsius: Int) -> Text {
   (name, low, high, _) = segments[segment]
@@ -126,13 +163,12 @@ pub fn Server.read(edit self, connection: Str, reading: Reading, is_disk_full: B
   edit known = @known.get(connection) else panic("the connection has named a batch")
   sent = Sent { reading, has_jumped_back: known.any(at => at - reading.at > max_gap) }
   known.push(reading.at)
-  batch.unsaved.push(sent)
-  if is_disk_full { return "ERR not-saved" }
+  if is_disk_full {
+    batch.unsaved.push(sent)
+    return "ERR not-saved"
+  }
 
-  (_, low, high, _) = segments[batch.segment]
-  above = batch.unsaved.filter(s => s.reading.celsius > high).sorted_by(s => s.reading.celsius)
-  below = batch.unsaved.filter(s => s.reading.celsius < low).sorted_by(s => -s.reading.celsius)
-  worst = (below + above).last() else sent
+  worst = batch.waiting([sent]) else sent
   batch.unsaved.clear()
   if worst != sent { _ = batch.read(worst) }
   batch.read(sent)
@@ -146,6 +182,20 @@ pub fn Server.end(edit self, connection: Str) -> Text {
   }
 
   "OK"
+}
+
+pub fn Server.status(self, name: Str) -> Text {
+  batch = @batches.get(name) else return "ERR no-batch"
+  batch.status()
+}
+
+pub fn Server.list(self, after: Str) -> Text {
+  var reply = "OK"
+  for name in @batches.keys().filter(key => key > after).sorted().first_items(20) {
+    reply.add(" {name}")
+  }
+
+  reply
 }
 
 pub fn Server.hang_up(edit self, connection: Str) { _ = @named.swap_remove(connection) }
