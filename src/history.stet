@@ -1,7 +1,9 @@
 // What a batch's temper says about the readings that led to it. This module has only proofs. They
 // speak of the readings themselves, and not of what Progress remembers about them.
+import ./name { Name }
 import ./progress { Progress, Reading, target_of }
 import ./recipe { Recipe, Segment }
+import ./status { Status }
 
 // The progress after the first `count` readings.
 pub spec fn replayed(start: Progress, recipe: Recipe, readings: [Reading], count: Int) -> Progress {
@@ -76,6 +78,64 @@ pub proof fn a_loss_stays_reported(
   claim replayed(start, recipe, readings, count).temper is not :not_yet
 
   if count > 0 { a_loss_stays_reported(start, recipe, readings, count - 1) }
+}
+
+// The highest time of the readings in first..end, in thousandths of a second.
+pub spec fn latest_ms(readings: [Reading], first: Int, end: Int) -> Int {
+  if not 0 <= first < end <= readings.size { return 0 }
+  max(latest_ms(readings, first, end - 1), readings[end - 1].at.units)
+}
+
+// The cold time that's added by the readings after `first`, and before `end`.
+pub spec fn cold_ms(recipe: Recipe, readings: [Reading], first: Int, end: Int) -> Int {
+  if first < 0 or not first + 1 < end <= readings.size { return 0 }
+  reading = readings[end - 1]
+  is_cold = recipe.floor is some(floor) and reading.celsius < floor
+  passed = reading.at.units - latest_ms(readings, first, end - 1)
+  cold_ms(recipe, readings, first, end - 1) + if is_cold and passed > 0 { passed } else { 0 }
+}
+
+// If reading `first` put a batch in temper, and it has stayed so until `end`, then those readings
+// show no more age or cold time than the recipe allows, and STATUS gives exactly what's left.
+pub proof fn temper_is_within_the_working_life(
+  start: Progress,
+  recipe_name: Name,
+  recipe: Recipe,
+  readings: [Reading],
+  first: Int,
+  end: Int,
+) {
+  require 0 <= first < end <= readings.size
+  require replayed(start, recipe, readings, first).temper is not :in_temper
+  require every count in first + 1..=end {
+    replayed(start, recipe, readings, count).temper is :in_temper
+  }
+
+  spec now = replayed(start, recipe, readings, end)
+  spec cold = cold_ms(recipe, readings, first, end)
+  spec age = latest_ms(readings, first, end) - readings[first].at.units
+
+  claim cold <= recipe.cold_seconds.units
+  claim if recipe.working_seconds is some(allowed) {
+    every i in first..end { readings[i].at - readings[first].at <= allowed }
+  }
+
+  claim if recipe.working_seconds is some(allowed) {
+    age <= allowed.units
+      and Status(recipe_name, recipe, now).work_left?.units == allowed.units - age
+  }
+
+  claim if recipe.floor is not none {
+    Status(recipe_name, recipe, now).cold_left?.units == recipe.cold_seconds.units - cold
+  }
+
+  // These carry the proof from each reading to the next.
+  claim now.tempered_at == readings[first].at and now.cold_time.units == cold
+  claim now.latest?.units == latest_ms(readings, first, end)
+
+  if end > first + 1 {
+    temper_is_within_the_working_life(start, recipe_name, recipe, readings, first, end - 1)
+  }
 }
 
 // Positions in the readings: where each segment last ended, where the current stay began, and which

@@ -85,6 +85,14 @@ fn Progress.is_too_old(self, recipe: Recipe, reading: Reading) -> Bool {
 
 // A reading wears a batch if it adds cold time, or is past the working time.
 pub fn Progress.is_worn_by(self, recipe: Recipe, reading: Reading) -> Bool {
+  spec is_cold = recipe.floor is some(floor) and reading.celsius < floor
+  spec is_old = @tempered_at is some(at)
+    and recipe.working_seconds is some(allowed)
+    and reading.at - at > allowed
+  claim if @latest is some(latest) {
+    result == (@temper is :in_temper and reading.at > latest and (is_cold or is_old))
+  }
+
   @cold_added(recipe, reading) > 0 or @is_too_old(recipe, reading)
 }
 

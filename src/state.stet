@@ -197,6 +197,8 @@ fn State.record(edit self, name: Name, reading: Reading) -> Answer {
 }
 
 pub fn State.is_worn_by(self, id: BatchId, reading: Reading) -> Bool {
+  claim if @find(id) is some(saved) { result == saved.progress.is_worn_by(saved.recipe, reading) }
+
   @find(id) is some(batch) and batch.progress.is_worn_by(batch.recipe, reading)
 }
 
