@@ -1,4 +1,6 @@
+import bytes { Bytes }
 import server/saved_state { fake_tx, run_rules }
+import ./protocol
 import ./samples { dark, parse_seconds }
 
 test "a batch keeps the recipe that it started with, whatever happens to the file" {
@@ -69,4 +71,46 @@ test "the store refuses to put a batch that overshot back in temper, or to forge
   expect broken_rule(batch_after(nearly), batch_after(nearly + [31])) is none
   expect broken_rule(batch_after(nearly), batch_after(into_temper + List.filled(9, 31)))
     == "a loss isn't cleared"
+}
+
+// What was saved before recipes had a working life.
+data EarlierRecipe {
+  melt: recipe.Target,
+  cool: recipe.Target,
+  rewarm: recipe.Target,
+  limit: recipe.Celsius,
+  max_gap_seconds: Seconds,
+}
+
+data EarlierProgress { segment: Segment, temper: Temper, latest: Seconds?, held_since: Seconds? }
+EarlierRecipe is Bytes
+EarlierProgress is Bytes
+
+test "a batch from before working lives has no limits, and its temperature and loss aren't known" {
+  (earlier, before, after) = each(
+    (
+      EarlierProgress { segment: :rewarm, temper: :in_temper, latest: 80, held_since: 70 },
+      "OK dark rewarm in-temper at=80 celsius=- hold=0 work=- cold=- lost=-",
+      "OK dark rewarm in-temper at=90 celsius=18 hold=0 work=- cold=- lost=-",
+    ),
+    (
+      EarlierProgress { segment: :melt, temper: :lost_gap, latest: 80, held_since: 70 },
+      "OK dark melt lost-gap at=80 celsius=- hold=20 work=- cold=- lost=-",
+      "OK dark melt lost-gap at=90 celsius=18 hold=30 work=- cold=- lost=-",
+    ),
+  )
+  Recipe { melt, cool, rewarm, limit, max_gap_seconds, .. } = dark()
+  saved_recipe = bytes.encode(EarlierRecipe { melt, cool, rewarm, limit, max_gap_seconds })
+  var state = State {}
+  state.batches.put("b", Batch {
+    recipe_name: "dark",
+    recipe: bytes.try_decode<Recipe>(saved_recipe) else panic("the recipe can't be read"),
+    progress: bytes.try_decode<Progress>(bytes.encode(earlier))
+      else panic("the progress can't be read"),
+  })
+
+  id = BatchId { name: "b", serial: 0 }
+  expect protocol.status_reply(state.status(id, none, none)) == before
+  _ = state.record("b", Reading { at: 90, celsius: 18, known: 80 })
+  expect protocol.status_reply(state.status(id, none, none)) == after
 }

@@ -139,6 +139,39 @@ async def check_longest_numbers(recipe_name, recipe):
         assert await ask("END") == "OK"
 
 
+async def check_working_life(recipe_name, recipe):
+    """Each sample has four hours, and 300 seconds under a floor 2 degrees below the working band."""
+    floor = recipe["rewarm"]["low"] - 2
+    for celsius, seconds, left, word in [
+        (floor, 14400, "work=0 cold=300", "lost-age"),
+        (floor - 0.0001, 300, "work=14100 cold=0", "lost-cold"),
+    ]:
+        number, _, at, _ = await run_machine(0, recipe_name, recipe)
+        name, end = batch_name(number), at + seconds
+        async with connection() as ask, connection() as look:
+            assert await ask(f"BATCH {name} {recipe_name}") == f"OK resumed {at}"
+            for now in range(at + 30, end + 1, 30):
+                assert await ask(f"READ {now} {celsius}") == "OK heat rewarm in-temper"
+            status = f"rewarm in-temper at={end} celsius={celsius:g} hold=0 {left} lost=-"
+            assert await look(f"STATUS {name}") == f"OK {recipe_name} {status}"
+            assert await ask(f"READ {end}.001 {celsius}") == f"OK heat melt {word}"
+            assert await ask("END") == "OK"
+
+
+async def check_full_list():
+    names = []
+    async with connection() as ask:
+        reply = await ask("LIST")
+        while reply != "OK":
+            word, *page = reply.split(" ")
+            assert word == "OK" and len(page) == 20 and len(names) < MAX_BATCHES, reply
+            names += page
+            reply = await ask(f"LIST {page[-1]}")
+        unused = "OK dark melt not-yet at=- celsius=- hold=300 work=- cold=- lost=-"
+        assert await ask(f"STATUS {names[-1]}") == unused
+    assert names == [batch_name(number) for number in range(MAX_BATCHES)]
+
+
 async def start_batches(numbers):
     async with connection() as ask:
         for number in numbers:
@@ -213,6 +246,7 @@ async def main():
             await check_default_gap(*recipe)
             await check_reset(*recipe)
             await check_longest_numbers(*recipe)
+            await check_working_life(*recipe)
         check_half_close()
         machines = await asyncio.gather(
             *(run_machine(i, *recipes[i % len(recipes)]) for i in range(MACHINES))
@@ -226,6 +260,7 @@ async def main():
     # That server was killed, so this one has only what reached the disk.
     with running_server() as server:
         await asyncio.gather(*(resume_machine(*machine) for machine in machines))
+        await check_full_list()
         await check_quota()
         check_port_in_use()
         check_data_is_private()
