@@ -167,8 +167,7 @@ pub fn Progress.after(self, recipe: Recipe, reading: Reading) -> Progress {
     result.lost_at is none
   }
 
-  // Age and cold time start from 0 as the batch comes into temper, and none is given back after
-  // that.
+  // Age and cold time start from 0 as the batch comes into temper, and none is given back.
   claim if result.temper is :in_temper {
     if @temper is :in_temper {
       result.tempered_at == @tempered_at and result.cold_time.units == @cold_time.units + cold_ms

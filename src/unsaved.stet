@@ -36,8 +36,7 @@ pub fn Extremes.outside(self, target: Target) -> Reading? {
 
 pub type Readings {
   extremes: Map<BatchId, Extremes> = Map(),
-  // Age and cold time go by a reading's time, so the extremes can't stand for those that wear a
-  // batch.
+  // Age and cold time go by a reading's time, so the extremes can't stand for this one.
   latest_wearing: Map<BatchId, Reading> = Map(),
 }
 
@@ -54,6 +53,7 @@ pub fn Readings.note(edit self, id: BatchId, reading: Reading) -> Extremes {
   claim result.coolest.celsius <= waiting.coolest.celsius
   claim result.hottest.celsius >= waiting.hottest.celsius
   claim @extremes.get(id) == result
+  claim identical(@latest_wearing, old @latest_wearing)
   claim every other: BatchId {
     if other != id { @extremes.get(other) == (old @extremes).get(other) }
   }
@@ -70,6 +70,7 @@ pub fn Readings.note(edit self, id: BatchId, reading: Reading) -> Extremes {
 
 // Another connection may have noted a cooler or a hotter reading meanwhile, and that one stays.
 pub fn Readings.mark_saved(edit self, id: BatchId, saved: Extremes) {
+  claim identical(@latest_wearing, old @latest_wearing)
   claim every reading: Reading {
     is_kept(@extremes.get(id), reading)
       == (is_kept((old @extremes).get(id), reading) and not is_kept(saved, reading))
@@ -98,6 +99,7 @@ pub fn Readings.note_wearing(edit self, id: BatchId, reading: Reading) {
   spec earlier = (old self).wearing(id)
   claim @wearing(id) == reading or @wearing(id) == earlier
   claim @wearing(id)?.at == max(reading.at, earlier?.at else 0)
+  claim identical(@extremes, old @extremes)
   claim every other: BatchId {
     if other != id { @wearing(other) == (old self).wearing(other) }
   }
@@ -108,6 +110,7 @@ pub fn Readings.note_wearing(edit self, id: BatchId, reading: Reading) {
 
 // Another connection may have noted a later reading meanwhile, and that one stays.
 pub fn Readings.mark_wearing_saved(edit self, id: BatchId, saved: Reading) {
+  claim identical(@extremes, old @extremes)
   claim every batch: BatchId {
     earlier = (old self).wearing(batch)
     if batch == id and earlier == saved {
