@@ -100,7 +100,8 @@ A reading that's waiting to be saved counts as if it had been, and NOTES.md says
 An unknown name gets `ERR no-batch`.
 
 A batch that was saved before recipes had a working life has no such limits, and its C and L are `-`
-until they're known.
+until they're known. That version can't open what this one saves, so copy the data folder first if you
+may want to go back.
 
 ### Missing and late readings
 - Readings more than `max_gap_seconds` apart leave a **gap**. While melting or cooling, a gap starts
@@ -132,7 +133,13 @@ until they're known.
   `lost-overshoot`, and any other after a gap does so as `lost-gap`. That word stays until the batch
   is in temper or is lost again.
 - A segment ends as soon as a new reading completes its holding time, and a late one never ends it.
-  A batch stays in temper until an overshoot or a gap.
+  A batch stays in temper until an overshoot, a gap, or too much cold time or age. If a reading gives
+  several of those, the first is reported.
+- For as long as a batch stays in temper, the readings since the one that put it there show no more
+  age or cold time than its recipe allows, and the working time and cold time that `STATUS` works out
+  are exactly what's left. Both start again only when it next comes into temper.
+- A batch keeps the time and temperature of its latest reading that wasn't late, and the time of a
+  loss for as long as that's reported.
 - A late reading never puts a batch in temper or clears a loss. It's a gap just when it's more than
   the allowed gap before the highest time that its own connection knew of. One that's in the band,
   and isn't before that time, changes nothing.
@@ -161,6 +168,15 @@ until they're known.
   again, and if one is an overshoot, that reading is answered `lost-overshoot`. While the server
   runs, each is dropped only for one that's as hot or as cool, once it has counted, when its batch
   is gone, or at `OK new`.
+- The latest reading that's below the floor or too old for its saved batch is noted too, before its
+  save is tried. A batch is still in temper, for its next reading or for `STATUS`, only if that one
+  isn't too old and its cold time has counted, unless it has since become late.
+
+**Looking**
+- `STATUS` never calls a batch in temper unless it's saved as such, and no reading over the limit is
+  noted for it.
+- A `STATUS` or `LIST` that succeeds changes no saved batch, no noted reading, and neither the batch
+  nor the time that its connection keeps.
 
 **Where the proofs stop.** They take the store's word that it keeps what it has saved, and they're
 about one request or one change at a time. They begin at a parsed request, and end at the values
@@ -170,12 +186,15 @@ and `clear`.
 ## What's only tested
 - Reading the recipes and the requests, and the default gap. Recipes are checked as they're read.
 - Rounding a reading's numbers, which is compared with exact division.
+- The holding time in `STATUS`, which of its values are `-`, and the names that `LIST` gives.
+- Reading batches that an earlier version saved.
 - That a valid request gets as far as the store, and is answered.
 - Wording and sending the replies, closing a connection after an error, the time limits, the longest
   line and `ERR busy`.
 - That a connection keeps its batch, and the time that it knows of, from one request to the next.
 - That what a machine sent before it hung up can still be read.
-- Keeping an overshoot through restarts, crashes, power failures and a failing disk.
+- Keeping an overshoot through restarts, crashes, power failures and a failing disk, and a working
+  life through a power failure.
 - Connections that act on one batch at the same time.
 
 src/main.tests runs the whole server on a simulated network and disk, and compares it with the plain
@@ -185,6 +204,6 @@ and a kill. `.ci/run` has the commands for all the proofs and tests.
 ## The code
 In src/, recipe.stet has the recipes, progress.stet the tempering rules, and history.stet the proof
 about whole series of readings. state.stet has the saved batches and the store's rules, and
-unsaved.stet the readings that haven't reached the disk. protocol.stet has the wording,
-rounding.stet reads a machine's numbers, and talk.stet handles a connection. The claims in main.stet
-say what may move or remove a batch.
+unsaved.stet the readings that haven't reached the disk. status.stet works out what a batch has left,
+protocol.stet has the wording, rounding.stet reads a machine's numbers, and talk.stet handles a
+connection. The claims in main.stet say what may move or remove a batch.
