@@ -1,10 +1,10 @@
 # Notes
 
 ## Open questions about the spec
-- **Do readings that got `ERR not-saved` show age and cold time, for rule 10?** We take it that they
-  do, until the server restarts. Only one is saved with the next reading, so the latest that's below
-  the floor or too old now goes ahead of all but an overshoot. Its cold time runs from the last saved
-  reading, which can be too much if a machine moves on without sending the others again.
+- **Should a reading that's outside the band, but within 0.1 °C of the aim, get `hold`?** We take it
+  that it shouldn't, so rule 5 still gives `heat` or `cool`. With a band of 27 to 28 and an aim of 27,
+  the ticket's "`hold` otherwise" would leave a bowl at 26.95, where no holding time counts. This
+  only affects an aim that's less than 0.1 °C from an end of its band.
 
 ## Rules that must always hold
 1. My batch is never called in temper until it has been melted, cooled and rewarmed, in that order.
@@ -12,7 +12,9 @@
 3. Once my batch goes over the limit, from rewarming on, it's out of temper until all three segments
    have been run again, even if it comes back to target.
 4. Reconnecting never clears an overshoot, and nor does a restart of the server once it's saved.
-5. My machine is told to heat below the running segment's band, to cool above it, and to hold in it.
+5. My machine is told to heat below the running segment's band, and to cool above it. In the band,
+   it's told to heat if it's more than 0.1 °C below the segment's aim, to cool if it's more than
+   0.1 °C above, and to hold otherwise, or if there's no aim.
 6. Time that nobody measured never counts as holding time.
 7. Going over the limit, from rewarming on, loses my batch's temper, whichever connection reports it
    and however late.
@@ -25,6 +27,10 @@
     that it couldn't save.
 12. Looking changes nothing: a `STATUS` or `LIST` that's answered `OK` alters no later reply, on any
     connection.
+13. Readings that got `ERR not-saved` show age and cold time, for rule 10, until the server restarts.
+14. An aim changes only the action. My batch's segment, temper and times are just what they'd be
+    without it.
+15. My batch keeps the aims that it began with, even if the file changes and the server restarts.
 
 ## Other rules
 - A batch is in temper only once the rewarming hold is over. Cooling below the working band loses the
@@ -51,7 +57,8 @@
 
   For 1 and 3 the next reading is a candidate too, and if it's chosen, it's saved alone. A late one
   goes by the time that its own connection knew of. The rest count only if the machine sends them
-  again. After `OK new` there are none.
+  again. After `OK new` there are none. The cold time of 2 runs from the last saved reading, which can
+  be too much if a machine moves on without sending the others again.
 - A connection is closed after 10 minutes of silence, or if a line takes over 30 seconds to arrive or
   is over 256 bytes. Its batch is kept.
 - If a reply can't be sent, the requests that have arrived are still handled, but get no `OK`.
