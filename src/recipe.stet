@@ -10,8 +10,9 @@ pub type Seconds = Thousandths where it >= 0
 pub type Segment = melt | cool | rewarm
 
 // What one segment asks for. The band includes both of its ends.
-pub data Target { low: Celsius, high: Celsius, hold_seconds: Seconds }
-  where low <= high, "low can't be above high"
+pub data Target { low: Celsius, high: Celsius, hold_seconds: Seconds, aim: Celsius? = none }
+  where low <= high, "low can't be above high",
+    aim is not some(celsius) or low <= celsius <= high, "the aim can't be below low or above high"
 
 pub data Recipe {
   melt: Target,

@@ -1,4 +1,4 @@
-import ./samples { dark_json }
+import ./samples { dark_json, with_aim }
 
 fn complaint(part: Str, replacement: Str) -> Text {
   _ = json.decode<Recipe>(dark_json.replace(part, replacement)) catch e { return "{e}" }
@@ -48,4 +48,28 @@ test "each part of a working life may be left out" {
 
   plain = json.decode<Recipe>(dark_json)
   expect plain.working_seconds is none and plain.floor is none and plain.cold_seconds == 0
+}
+
+fn complaint_about_aim(segment: Str, aim: Str) -> Text {
+  complaint(dark_json, with_aim(dark_json, segment, aim))
+}
+
+test "an aim that's outside its own band, or has too many decimals, is refused" {
+  (segment, aim) = each(
+    ("melt", "44.9999"),
+    ("melt", "50.0001"),
+    ("cool", "26.9999"),
+    ("cool", "28.0001"),
+    ("rewarm", "30.9999"),
+    ("rewarm", "32.0001"),
+  )
+  expect complaint_about_aim(segment, aim).contains("the aim can't be below low or above high")
+  expect complaint_about_aim("cool", "27.50001").contains("cool.aim")
+}
+
+test "an aim may be anywhere in its band, and each may be left out" {
+  expect complaint_about_aim("cool", each("27", "27.5001", "28")) == "none"
+
+  part = json.decode<Recipe>(with_aim(dark_json, "rewarm", "31.7"))
+  expect part.melt.aim is none and part.cool.aim is none and part.rewarm.aim == 31.7
 }

@@ -26,6 +26,12 @@ pub fn with_fields(recipe_json: Str, fields: Str) -> Text {
   recipe_json.replace(`"limit": 33`, `"limit": 33, ` + fields)
 }
 
+// Gives one segment of a recipe an aim.
+pub fn with_aim(recipe_json: Str, segment: Str, aim: Str) -> Text {
+  opening = "\"{segment}\": \{"
+  recipe_json.replace(opening, "{opening} \"aim\": {aim},")
+}
+
 pub fn dark() -> Recipe {
   json.try_decode<Recipe>(dark_json) else panic("the sample is valid")
 }

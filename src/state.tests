@@ -51,6 +51,9 @@ test "the store refuses to change a batch's recipe" {
   lenient = Batch { ..batch, recipe: Recipe { ..dark(), limit: 40 } }
   expect broken_rule(batch, lenient) == "a batch keeps its recipe"
   expect broken_rule(batch, Batch { ..batch, recipe_name: "milk" }) == "a batch keeps its recipe"
+
+  aimed = Recipe { ..dark(), cool: recipe.Target { ..dark().cool, aim: 27.5 } }
+  expect broken_rule(batch, Batch { ..batch, recipe: aimed }) == "a batch keeps its recipe"
 }
 
 test "the store refuses to change a batch's serial number, or to use one twice" {
@@ -73,11 +76,14 @@ test "the store refuses to put a batch that overshot back in temper, or to forge
     == "a loss isn't cleared"
 }
 
+// What was saved before segments had aims.
+data EarlierTarget { low: recipe.Celsius, high: recipe.Celsius, hold_seconds: Seconds }
+
 // What was saved before recipes had a working life.
 data EarlierRecipe {
-  melt: recipe.Target,
-  cool: recipe.Target,
-  rewarm: recipe.Target,
+  melt: EarlierTarget,
+  cool: EarlierTarget,
+  rewarm: EarlierTarget,
   limit: recipe.Celsius,
   max_gap_seconds: Seconds,
 }
@@ -85,6 +91,24 @@ data EarlierRecipe {
 data EarlierProgress { segment: Segment, temper: Temper, latest: Seconds?, held_since: Seconds? }
 EarlierRecipe is Bytes
 EarlierProgress is Bytes
+
+// Saves the sample recipe as it would have been then, and reads it back.
+fn earlier_dark() -> Recipe {
+  saved = bytes.encode(EarlierRecipe {
+    melt: EarlierTarget { low: 45, high: 50, hold_seconds: 30 },
+    cool: EarlierTarget { low: 27, high: 28, hold_seconds: 20 },
+    rewarm: EarlierTarget { low: 31, high: 32, hold_seconds: 10 },
+    limit: 33,
+    max_gap_seconds: 15,
+  })
+
+  bytes.try_decode<Recipe>(saved) else panic("the recipe can't be read")
+}
+
+test "a recipe that was saved before there were aims has none" {
+  expect earlier_dark() == dark()
+  expect earlier_dark().target(each(Segment.all)).aim is none
+}
 
 test "a batch from before working lives has no limits, and its temperature and loss aren't known" {
   (earlier, before, after) = each(
@@ -99,12 +123,10 @@ test "a batch from before working lives has no limits, and its temperature and l
       "OK dark melt lost-gap at=90 celsius=18 hold=30 work=- cold=- lost=-",
     ),
   )
-  Recipe { melt, cool, rewarm, limit, max_gap_seconds, .. } = dark()
-  saved_recipe = bytes.encode(EarlierRecipe { melt, cool, rewarm, limit, max_gap_seconds })
   var state = State {}
   state.batches.put("b", Batch {
     recipe_name: "dark",
-    recipe: bytes.try_decode<Recipe>(saved_recipe) else panic("the recipe can't be read"),
+    recipe: earlier_dark(),
     progress: bytes.try_decode<Progress>(bytes.encode(earlier))
       else panic("the progress can't be read"),
   })
