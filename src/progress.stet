@@ -269,6 +269,16 @@ spec fn following(segment: Segment) -> Segment {
   if segment is :melt { :cool } else { :rewarm }
 }
 
+const aim_tolerance: Celsius = 0.1
+
+// The band comes first. An aim at one of its ends mustn't leave a bowl just outside, where no
+// holding time counts.
 pub fn action_toward(target: Target, celsius: Celsius) -> Action {
-  if celsius < target.low { :heat } else if celsius > target.high { :cool } else { :hold }
+  if celsius < target.low { return :heat }
+  if celsius > target.high { return :cool }
+
+  aim = target.aim else return :hold
+  if aim.checked_sub(aim_tolerance) is some(coolest) and celsius < coolest { return :heat }
+  if aim.checked_add(aim_tolerance) is some(hottest) and celsius > hottest { return :cool }
+  :hold
 }

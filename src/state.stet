@@ -167,13 +167,15 @@ fn State.record(edit self, name: Name, reading: Reading) -> Answer {
     if other != name { @batches.get(other) == (old @batches).get(other) }
   }
 
-  // The answer describes the batch as it's saved, and steers toward the band of that segment.
+  // The answer describes the batch as it's saved, and steers toward that segment's band and aim.
   claim if succeeds and @batches.get(name) is some(saved) {
     target = progress.target_of(saved.recipe, saved.progress.segment)
+    is_under_aim = target.aim is some(aim) and aim - reading.celsius > 0.1
+    is_over_aim = target.aim is some(aim) and reading.celsius - aim > 0.1
     result.segment == saved.progress.segment
       and result.temper == saved.progress.temper
-      and (result.action is :heat) == (reading.celsius < target.low)
-      and (result.action is :cool) == (reading.celsius > target.high)
+      and (result.action is :heat) == (reading.celsius < target.low or is_under_aim)
+      and (result.action is :cool) == (reading.celsius > target.high or is_over_aim)
   }
 
   claim if succeeds and (old @batches).get(name) is some(before) {
