@@ -1033,8 +1033,7 @@ fn take_step(edit plain: model.Server, step: Step) {
 
 type SegmentCount = Int where 0 <= it <= 3
 
-fn compare_steps(life: model.Life, segments_run: SegmentCount, steps: [Step]) {
-  var plain = model.Server { life }
+fn compare_steps(take plain: model.Server, segments_run: SegmentCount, steps: [Step]) {
   for _ in 0..segments_run { take_step(edit plain, :hold_band(:first)) }
   for step in steps { take_step(edit plain, step) }
 
@@ -1046,18 +1045,46 @@ fn compare_steps(life: model.Life, segments_run: SegmentCount, steps: [Step]) {
 }
 
 test "the server agrees with a plain model" (segments_run: SegmentCount, steps: Steps) {
-  with_server(() => compare_steps(model.Life {}, segments_run, steps))
+  with_server(() => compare_steps(model.Server {}, segments_run, steps))
 }
 
 const short_life = model.Life { working: 45, floor: 29, cold: 10 }
 
-fn with_short_life(scenario: fn()) {
-  fields = `"working_seconds": 45, "floor": 29, "cold_seconds": 10`
-  with_recipe(with_fields(dark_json, fields), scenario)
+fn short_life_json() -> Text {
+  with_fields(dark_json, `"working_seconds": 45, "floor": 29, "cold_seconds": 10`)
 }
 
+fn with_short_life(scenario: fn()) { with_recipe(short_life_json(), scenario) }
+
 test "the server agrees with the model about a short working life" (steps: Steps) {
-  with_short_life(() => compare_steps(short_life, 3, steps))
+  with_short_life(() => compare_steps(model.Server { life: short_life }, 3, steps))
+}
+
+// These are in tenths of a degree, and cover each band.
+type MeltAim = Int where 450 <= it <= 500
+type CoolAim = Int where 270 <= it <= 280
+type RewarmAim = Int where 310 <= it <= 320
+data Aims { melt: MeltAim?, cool: CoolAim?, rewarm: RewarmAim? }
+
+// The model uses an aim for nothing but the action, so the rest of each reply mustn't depend on it.
+test "the server agrees with the model about any aims" (
+  aims: Aims,
+  segments_run: SegmentCount,
+  steps: Steps,
+) {
+  var plain = model.Server { life: short_life }, recipe_json = short_life_json()
+  by_segment: List<(Text, Int?)> = [
+    ("melt", aims.melt),
+    ("cool", aims.cool),
+    ("rewarm", aims.rewarm),
+  ]
+  for (segment, aim) in by_segment {
+    tenths = aim else continue
+    plain.aims[segment] = tenths
+    recipe_json = with_aim(recipe_json, segment, "{tenths / 10}.{tenths % 10}")
+  }
+
+  with_recipe(recipe_json, () => compare_steps(plain, segments_run, steps))
 }
 
 // None of these is an overshoot, and few leave a gap, so a batch usually lasts until it's worn out.

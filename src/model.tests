@@ -14,6 +14,9 @@ const max_gap = 15
 // The working life that's added to that recipe.
 pub data Life { working: Int? = none, floor: Int? = none, cold: Int = 0 }
 
+// The aims that are added to it, by each segment's name. They alone are in tenths of a degree.
+pub type Aims = Map<Text, Int>
+
 pub data Reading { at: Int, celsius: Int }
 
 // `has_jumped_back` says whether it was too long before a time that its connection knew of.
@@ -22,6 +25,7 @@ pub data Sent { reading: Reading, has_jumped_back: Bool }
 pub data Batch {
   recipe: Text,
   life: Life,
+  aims: Aims,
   segment: Int = 0,
   temper: Text = "not-yet",
   times: List<Int> = [],        // of all its readings
@@ -86,7 +90,7 @@ fn Batch.read(edit self, sent: Sent) -> Text {
     }
   }
 
-  "OK {steering(@segment, reading.celsius)} {@temper}{if is_late { " late" } else { "" }}"
+  "OK {@steering(reading.celsius)} {@temper}{if is_late { " late" } else { "" }}"
 }
 
 fn Batch.is_cold_or_old(self, reading: Reading) -> Bool {
@@ -122,14 +126,17 @@ fn Batch.status(take self) -> Text {
 
 fn shown(number: Int?) -> Text { number.map(value => "{value}") else "-" }
 
-fn steering(segment: Int, celsius: Int) -> Text {
-  (name, low, high, _) = segments[segment]
-  action = if celsius < low { "heat" } else if celsius > high { "cool" } else { "hold" }
-  "{action} {name}"
+fn Batch.steering(self, celsius: Int) -> Text {
+  (name, low, high, _) = segments[@segment]
+  tenths_above = @aims.get(name).map(aim => celsius * 10 - aim) else 0
+  if celsius < low or tenths_above < -1 { return "heat {name}" }
+  if celsius > high or tenths_above > 1 { return "cool {name}" }
+  "hold {name}"
 }
 
 pub data Server {
   life: Life = Life {},
+  aims: Aims = Map(),
   batches: Map<Text, Batch> = Map(),
   // The batch that each connection named last, which is `ended` once that batch is.
   named: Map<Text, Text> = Map(),
@@ -144,7 +151,7 @@ pub fn Server.batch_of(self, connection: Str) -> Batch? { @batches.get(try @name
 pub fn Server.known_to(self, connection: Str) -> Int? { (try @known.get(connection)).max() }
 
 pub fn Server.batch(edit self, connection: Str, name: Str, recipe: Str) -> Text {
-  edit batch = @batches.get_or_insert(name, Batch { recipe, life: @life })
+  edit batch = @batches.get_or_insert(name, Batch { recipe, life: @life, aims: @aims })
   if batch.recipe != recipe { return "ERR wrong-recipe" }
   @named[connection] = name
   if batch.latest() is some(at) {
