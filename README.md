@@ -13,12 +13,13 @@ neither a reconnection nor a restart clears an overshoot that has been answered.
 There's no sign-in, so listen only where your own machines can connect. To try it, from bash:
 
     exec 3<>/dev/tcp/127.0.0.1/9000
-    printf 'BATCH monday-1 dark\nREAD 0 22.5\nREAD 10 46\nEND\n' >&3
-    head -n 4 <&3
+    printf 'BATCH monday-1 dark\nREAD 0 22.5\nREAD 10 46\nREAD 20 47.5\nEND\n' >&3
+    head -n 5 <&3
 
 That prints:
 
     OK new
+    OK heat melt not-yet
     OK heat melt not-yet
     OK hold melt not-yet
     OK
@@ -28,9 +29,9 @@ The file is read at startup. recipes.json has samples for dark, milk and white c
 
     {
       "dark": {
-        "melt": { "low": 45, "high": 50, "hold_seconds": 300 },
-        "cool": { "low": 27, "high": 28, "hold_seconds": 120 },
-        "rewarm": { "low": 31, "high": 32, "hold_seconds": 60 },
+        "melt": { "low": 45, "high": 50, "aim": 47.5, "hold_seconds": 300 },
+        "cool": { "low": 27, "high": 28, "aim": 27.5, "hold_seconds": 120 },
+        "rewarm": { "low": 31, "high": 32, "aim": 31.5, "hold_seconds": 60 },
         "limit": 33,
         "max_gap_seconds": 30,
         "working_seconds": 14400,
@@ -42,6 +43,10 @@ The file is read at startup. recipes.json has samples for dark, milk and white c
 Temperatures are in °C. A band includes its ends, and a reading overshoots only if it's above
 `limit`. `max_gap_seconds` is 30 if you leave it out. The server won't start if a cooling band is
 warmer than the rewarming one, or unless `rewarm.high <= limit < melt.low`.
+
+`aim` is the temperature that a machine is steered toward, and any segment may leave it out. It changes
+only the action: holding time still counts anywhere in the band. The server won't start if an aim is
+below its segment's `low` or above its `high`. The samples aim at the middle of each band.
 
 `working_seconds`, `floor` and `cold_seconds` limit a batch's working life, and each may be left out.
 `cold_seconds` is then 0. The server won't start if `working_seconds` isn't above 0, `floor` is above
@@ -67,7 +72,11 @@ temperature to four, once, to the nearest, with a half going away from zero. Fro
 value is the reading, for every rule and for T. Numbers in the recipes file aren't rounded, and are
 refused if they need more decimals than that.
 
-- **action** is `heat`, `cool` or `hold`: the reading is below, above or in the segment's band.
+- **action** is what the machine should do until its next reply. It goes by **segment**, even if the
+  reading is late.
+  - `heat`: warm the chocolate. The reading is below the band, or more than 0.1 °C below the aim.
+  - `cool`: cool the chocolate. The reading is above the band, or more than 0.1 °C above the aim.
+  - `hold`: neither heat nor cool. The reading is in the band, and within 0.1 °C of any aim.
 - **segment** is `melt`, `cool` or `rewarm`: the one that's running after this reading. A batch
   that's in temper stays in `rewarm`.
 - **temper** is `in-temper`, `not-yet`, `lost-overshoot`, `lost-gap`, `lost-cold` or `lost-age`. A
@@ -100,8 +109,8 @@ A reading that's waiting to be saved counts as if it had been, and NOTES.md says
 An unknown name gets `ERR no-batch`.
 
 A batch that was saved before recipes had a working life has no such limits, and its C and L are `-`
-until they're known. That version can't open what this one saves, so copy the data folder first if you
-may want to go back.
+until they're known. One that was saved before there were aims has none. Those versions can't open what
+this one saves, so copy the data folder first if you may want to go back.
 
 ### Missing and late readings
 - Readings more than `max_gap_seconds` apart leave a **gap**. While melting or cooling, a gap starts

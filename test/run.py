@@ -56,7 +56,10 @@ def batch_name(number):
 
 
 async def run_machine(number, recipe_name, recipe):
-    """Obeys the server until the batch is in temper. An odd-numbered machine then overheats."""
+    """Obeys the server until the batch is in temper. An odd-numbered machine then overheats.
+
+    The temperature that it returns is one at which a batch in temper is told to hold.
+    """
     celsius, at, segments = 20.0, 0, []
     async with connection() as ask:
         assert await ask(f"BATCH {batch_name(number)} {recipe_name}") == "OK new"
@@ -76,7 +79,7 @@ async def run_machine(number, recipe_name, recipe):
             at += 10
             assert await ask(f"READ {at} {recipe['limit'] + 0.5}") == "OK heat melt lost-overshoot"
 
-    return number, recipe_name, at, celsius
+    return number, recipe_name, at, recipe["rewarm"]["aim"]
 
 
 async def resume_machine(number, recipe_name, at, celsius):
@@ -158,6 +161,27 @@ async def check_working_life(recipe_name, recipe):
             assert await ask("END") == "OK"
 
 
+async def check_bowl_that_switches_off(recipe_name, recipe):
+    """On `hold` this bowl drifts toward the room. With no aims, it would keep leaving the band."""
+    celsius, tempers = 20.0, []
+    async with connection() as ask:
+        assert await ask(f"BATCH bowl {recipe_name}") == "OK new"
+        for at in range(0, 7200, 10):
+            _, action, _, temper = (await ask(f"READ {at} {celsius:.4f}")).split()
+            tempers.append(temper)
+            if temper == "in-temper":
+                assert recipe["rewarm"]["low"] <= celsius <= recipe["rewarm"]["high"]
+            celsius += {"heat": 0.2, "cool": -0.2, "hold": (20 - celsius) * 0.01}[action]
+
+        assert set(tempers[360:]) == {"in-temper"}, "it wasn't in temper for all of the second hour"
+        assert await ask("END") == "OK"
+
+
+def check_aims_are_central(recipe):
+    for target in (recipe["melt"], recipe["cool"], recipe["rewarm"]):
+        assert target["aim"] == (target["low"] + target["high"]) / 2, target
+
+
 async def check_full_list():
     names = []
     async with connection() as ask:
@@ -218,6 +242,9 @@ def check_bad_recipes():
         (text.replace('"floor": 29', '"floor": 31.5'), "the floor can't be above rewarm.low"),
         (text.replace('"cold_seconds": 300', '"cold_seconds": -1'), "cold_seconds"),
         (text.replace('"floor": 29,', ""), "cold_seconds needs a floor"),
+        (text.replace('"aim": 27.5', '"aim": 26.9999'), "the aim can't be below low or above high"),
+        (text.replace('"aim": 27.5', '"aim": 28.0001'), "the aim can't be below low or above high"),
+        (text.replace('"aim": 27.5', '"aim": 27.50001'), "aim must have at most 4 digits"),
     ]:
         pathlib.Path("bad.json").write_text(bad_text)
         run = subprocess.run(command("bad.json"), capture_output=True, text=True, timeout=30)
@@ -247,6 +274,8 @@ async def main():
             await check_reset(*recipe)
             await check_longest_numbers(*recipe)
             await check_working_life(*recipe)
+            await check_bowl_that_switches_off(*recipe)
+            check_aims_are_central(recipe[1])
         check_half_close()
         machines = await asyncio.gather(
             *(run_machine(i, *recipes[i % len(recipes)]) for i in range(MACHINES))
