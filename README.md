@@ -152,16 +152,20 @@ this one saves, so copy the data folder first if you may want to go back.
 - A late reading never puts a batch in temper or clears a loss. It's a gap just when it's more than
   the allowed gap before the highest time that its own connection knew of. One that's in the band,
   and isn't before that time, changes nothing.
-- The action, segment and temper that are worked out for a reply match the batch's new state, and
-  the action steers toward that segment's band. A reading is late just when its time isn't after
-  the latest.
+- The action, segment and temper that are worked out for a reply match the batch's new state. A reading
+  is late just when its time isn't after the latest.
+- The action is `heat` just when the reading is below that segment's band or more than 0.1 °C below its
+  aim, and `cool` just when it's above the band or more than 0.1 °C above the aim. Whatever the aim,
+  it's never `hold` outside the band, `heat` at its top or `cool` at its bottom.
+- Whatever readings a batch gets, its segment, temper and times, and all that `STATUS` works out, are
+  what they'd be with no aims. Nor do aims change which unsaved reading counts.
 
 **Reconnecting, and the saved batches**
 - Every change to the store starts a new batch from the beginning, and leaves a saved batch with its
-  recipe, and either as it was or one or two readings further on. A request that's added later has
-  to be proved to do the same. The store also checks each change as it runs, and refuses one that
-  gives a batch a head start, changes its recipe, changes or reuses its serial number, turns a loss
-  into `not-yet`, or puts it in temper straight from melting or without a new reading.
+  recipe and aims, and either as it was or one or two readings further on. A request that's added
+  later has to be proved to do the same. The store also checks each change as it runs, and refuses one
+  that gives a batch a head start, changes its recipe, changes or reuses its serial number, turns a
+  loss into `not-yet`, or puts it in temper straight from melting or without a new reading.
 - Only `READ` moves a batch and only `END` removes one. Each acts on the batch that its connection
   opened last, and on no other, not even a later one of the same name. So neither `BATCH` nor a
   dropped connection clears a saved overshoot.
@@ -203,7 +207,8 @@ and `clear`.
 - That a connection keeps its batch, and the time that it knows of, from one request to the next.
 - That what a machine sent before it hung up can still be read.
 - Keeping an overshoot through restarts, crashes, power failures and a failing disk, and a working
-  life through a power failure.
+  life and aims through a power failure.
+- That the sample recipes bring a simulated bowl into temper, though it switches off on `hold`.
 - Connections that act on one batch at the same time.
 
 src/main.tests runs the whole server on a simulated network and disk, and compares it with the plain
@@ -211,7 +216,7 @@ version in src/model.tests. test/run.py runs the built server with 200 machines,
 and a kill. `.ci/run` has the commands for all the proofs and tests.
 
 ## The code
-In src/, recipe.stet has the recipes, progress.stet the tempering rules, and history.stet the proof
+In src/, recipe.stet has the recipes, progress.stet the tempering rules, and history.stet the proofs
 about whole series of readings. state.stet has the saved batches and the store's rules, and
 unsaved.stet the readings that haven't reached the disk. status.stet works out what a batch has left,
 protocol.stet has the wording, rounding.stet reads a machine's numbers, and talk.stet handles a

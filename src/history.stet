@@ -2,7 +2,7 @@
 // speak of the readings themselves, and not of what Progress remembers about them.
 import ./name { Name }
 import ./progress { Progress, Reading, target_of }
-import ./recipe { Recipe, Segment }
+import ./recipe { Recipe, Segment, Target }
 import ./status { Status }
 
 // The progress after the first `count` readings.
@@ -135,6 +135,34 @@ pub proof fn temper_is_within_the_working_life(
 
   if end > first + 1 {
     temper_is_within_the_working_life(start, recipe_name, recipe, readings, first, end - 1)
+  }
+}
+
+pub spec fn without_aims(recipe: Recipe) -> Recipe {
+  Recipe {
+    ..recipe,
+    melt: Target { ..recipe.melt, aim: none },
+    cool: Target { ..recipe.cool, aim: none },
+    rewarm: Target { ..recipe.rewarm, aim: none },
+  }
+}
+
+// Whatever readings a batch gets, its segment, temper and times are what they'd be with no aims,
+// and so is all that STATUS works out from them.
+pub proof fn aims_change_no_progress(
+  start: Progress,
+  recipe_name: Name,
+  recipe: Recipe,
+  readings: [Reading],
+  count: Int,
+) {
+  spec now = replayed(start, recipe, readings, count)
+
+  claim now == replayed(start, without_aims(recipe), readings, count)
+  claim Status(recipe_name, recipe, now) == Status(recipe_name, without_aims(recipe), now)
+
+  if count > 0 {
+    aims_change_no_progress(start, recipe_name, recipe, readings, count - 1)
   }
 }
 

@@ -2,6 +2,7 @@
 // restart.
 import server/saved_state
 import server/store
+import ./history { without_aims }
 import ./name { BatchId, Name }
 import ./progress { Action, Progress, Reading, Temper }
 import ./recipe { Recipe, Recipes, Seconds, Segment }
@@ -182,6 +183,16 @@ fn State.record(edit self, name: Name, reading: Reading) -> Answer {
     result.is_late == (before.progress.latest is some(at) and reading.at <= at)
   }
 
+  // Whatever the aim, a machine is never left outside the band, or pushed out from one of its ends.
+  claim if succeeds and @batches.get(name) is some(saved) {
+    band = progress.target_of(saved.recipe, result.segment)
+    match result.action {
+      :heat => reading.celsius < band.high
+      :cool => reading.celsius > band.low
+      :hold => band.low <= reading.celsius <= band.high
+    }
+  }
+
   // A machine that's rewarming is never told to add heat at the limit.
   claim if succeeds and result.segment is :rewarm and @batches.get(name) is some(saved) {
     if result.action is :heat { reading.celsius < saved.recipe.limit }
@@ -218,6 +229,20 @@ fn Batch.stray(self, unsaved: Extremes?, wearing: Reading?) -> Reading? {
   } else {
     outside
   }
+}
+
+// Aims don't change which unsaved readings are noted, or which one counts.
+pub proof fn aims_change_no_unsaved_reading(
+  batch: Batch,
+  reading: Reading,
+  unsaved: Extremes?,
+  wearing: Reading?,
+) {
+  spec plain = Batch { ..batch, recipe: without_aims(batch.recipe) }
+
+  claim batch.progress.is_worn_by(batch.recipe, reading)
+    == plain.progress.is_worn_by(plain.recipe, reading)
+  claim batch.stray(unsaved, wearing) == plain.stray(unsaved, wearing)
 }
 
 // Records a reading. If an unsaved one counts against the batch, that's recorded first.
