@@ -134,7 +134,7 @@ this one saves, so copy the data folder first if you may want to go back.
 - If every reading is `late`, the machine's clock has jumped. Send `END`, and start the batch again.
 
 ## What's proved
-**A batch and its readings**
+**A batch and the readings that are saved for it**
 - Whatever readings a batch gets, it's in temper only after they have stayed in each of the three
   bands in turn, for the full holding time and without a gap, and none has been over the limit since
   cooling ended. After a loss, only the readings that follow it count.
@@ -142,7 +142,7 @@ this one saves, so copy the data folder first if you may want to go back.
   `lost-overshoot`, and any other after a gap does so as `lost-gap`. That word stays until the batch
   is in temper or is lost again.
 - A segment ends as soon as a new reading completes its holding time, and a late one never ends it.
-  A batch stays in temper until an overshoot, a gap, or too much cold time or age. If a reading gives
+- A batch stays in temper until an overshoot, a gap, or too much cold time or age. If a reading gives
   several of those, the first is reported.
 - For as long as a batch stays in temper, the readings since the one that put it there show no more
   age or cold time than its recipe allows, and the working time and cold time that `STATUS` works out
@@ -161,11 +161,11 @@ this one saves, so copy the data folder first if you may want to go back.
   what they'd be with no aims. Nor do aims change which unsaved reading counts.
 
 **Reconnecting, and the saved batches**
-- Every change to the store starts a new batch from the beginning, and leaves a saved batch with its
-  recipe and aims, and either as it was or one or two readings further on. A request that's added
-  later has to be proved to do the same. The store also checks each change as it runs, and refuses one
-  that gives a batch a head start, changes its recipe, changes or reuses its serial number, turns a
-  loss into `not-yet`, or puts it in temper straight from melting or without a new reading.
+- A new batch starts from the beginning. It keeps its recipe and aims, and moves on only by readings,
+  at most two in one save. A request that's added later has to be proved to keep to this.
+- The store also checks each save as it runs. It refuses one that gives a batch a head start, changes
+  its recipe, confuses it with an earlier batch of that name, turns a loss into `not-yet`, or puts it
+  in temper straight from melting or without a new reading.
 - Only `READ` moves a batch and only `END` removes one. Each acts on the batch that its connection
   opened last, and on no other, not even a later one of the same name. So neither `BATCH` nor a
   dropped connection clears a saved overshoot.
@@ -176,28 +176,30 @@ this one saves, so copy the data folder first if you may want to go back.
 - Naming a saved batch again changes nothing about it, and gives its latest time. The check of a
   `BATCH` passes just when the recipe is the batch's own, or a new batch has a known recipe and a
   free place.
-- A reading is noted in memory before its save is tried, and the hottest and the coolest that are
-  noted count with the batch's next reading. If either is outside the band, the holding time starts
-  again, and if one is an overshoot, that reading is answered `lost-overshoot`. While the server
-  runs, each is dropped only for one that's as hot or as cool, once it has counted, when its batch
-  is gone, or at `OK new`.
-- The latest reading that's below the floor or too old for its saved batch is noted too, before its
-  save is tried. A batch is still in temper, for its next reading or for `STATUS`, only if that one
-  isn't too old and its cold time has counted, unless it has since become late.
+
+**Readings that couldn't be saved**
+
+These are kept in memory, so **a restart forgets them, even an overshoot**. They're also forgotten when
+their batch is ended, or `BATCH` answers `OK new`. Until then:
+- If one is an overshoot, the batch's next reading is answered `lost-overshoot`, and `STATUS` doesn't
+  call the batch in temper meanwhile.
+- If one is outside the band, the holding time starts again with the next reading.
+- If the batch was already saved as in temper, the latest one that's below the floor or too old counts
+  against its working life, for the next reading and for `STATUS`, unless it has since become late.
 
 **Looking**
-- `STATUS` never calls a batch in temper unless it's saved as such, and no reading over the limit is
-  noted for it.
-- A `STATUS` or `LIST` that succeeds changes no saved batch, no noted reading, and neither the batch
-  nor the time that its connection keeps.
+- `STATUS` calls a batch in temper only if it's saved as in temper.
+- A `STATUS` or `LIST` that succeeds changes no saved batch and no unsaved reading. Its connection
+  keeps the same batch, and knows of the same time.
 
 **Where the proofs stop.** They take the store's word that it keeps what it has saved, and they're
-about one request or one change at a time. They begin at a parsed request, and end at the values
-that a reply is worded from. "Only `END` removes one" covers the table's `remove`, `remove_range`
-and `clear`.
+about one request or one save at a time. They begin once a request has been parsed, and end before its
+reply is put into words. "Only `END` removes one" covers the store's ways of removing batches, but not
+code that would replace the whole table.
 
 ## What's only tested
 - Reading the recipes and the requests, and the default gap. Recipes are checked as they're read.
+- That a new batch is given its recipe, and so its aims, just as the file has them.
 - Rounding a reading's numbers, which is compared with exact division.
 - The holding time in `STATUS`, which of its values are `-`, and the names that `LIST` gives.
 - Reading batches that an earlier version saved.
