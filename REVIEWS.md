@@ -45,3 +45,53 @@ They use the sample dark recipe. "In temper" means after 47.5 from 0 to 300, 27.
    `BATCH` and `END` then remove it, with its overshoot. Is a private network enough?
 8. **NOTES.md's open question stands.** With a cooling aim of 27, 26.95 gets `heat`, where the ticket
    says `hold`. The program's answer looks the safer one.
+
+## 2027-01-06, at 1c06693
+**No bug found.** This looked where the review above didn't, again on the built server.
+
+- Up to 48 machines sent 1.5 million readings through about 170 kills, slow and failing syncs, writes
+  that found the disk full, and reconnections while a save was under way. Apart from `late`, each
+  reading's `OK` and each batch's last `STATUS` matched a run with no faults.
+- A failed sync whose rollback failed too. The overshoot counted once the disk came back.
+- Backlogs of up to 5,000 readings that end in an overshoot, and then a close, a reset or a clean stop.
+  An error in the middle of a backlog, and a server that's paused for 35 seconds.
+- The data folder or its journal removed, moved, replaced or overwritten while in use.
+- Every connection slot taken, little memory, and ten clients that flood it, half of them never
+  reading. A machine waited 14 ms at most in the flood. 300,000 readings on one connection left the
+  server at 6 MB, and its data under 5 MB.
+- Names that look like HTTP, and recipe files with a byte order mark, nulls, exponents or repeated keys.
+- Bowls that are fast or that lag, a broken probe, a long pause, and two machines with one name.
+
+### For the owner to decide
+Each of these was seen, and could hurt a user, but README.md and NOTES.md allow it. The recipe and
+"in temper" are as above, and the numbers carry on from there.
+
+9. **A broken probe gets `heat`, and can hide an overshoot.** Some probes report -127 when they're
+   unplugged, and that counts as a measurement. In temper, -127 from 510 to 800 gets
+   `OK heat rewarm in-temper` each time, and `READ 810 31.5` is still `in-temper`, after five minutes of
+   blind heating. Before the batch is in temper there's no bound: once cooling ends at 430, -127 from
+   440 to 4030 gets `heat` for an hour, and 31.5 from 4040 to 4100 then gives `in-temper`. Even -999 is
+   accepted. Should an impossible temperature count as a missing reading?
+10. **The sample aims can keep a bowl from ever tempering.** A simulated bowl starts at 20, reports every
+    10 seconds, moves 0.3 °C for each `heat` or `cool` but 20 seconds late, and stays put on `hold`. With
+    no aims it's in temper at 2110. With the sample's, it isn't in four hours. Nor is one with no lag
+    that moves 0.9 °C, which takes 1010 with no aims. The replies are as the ticket asks. Should
+    README.md warn of this, or a recipe be able to widen the 0.1 °C?
+11. **Yesterday's melting counts for today's chocolate.** After 47.5 from 0 to 300, the machine is
+    switched off with no `END`. The same `BATCH` then gets `OK resumed 300`, and `READ 86400 18` gets
+    `OK heat cool not-yet`. 27.5 from 86410 to 86530 and 31.5 from 86540 to 86600 give `in-temper`, for
+    chocolate that has set and wasn't melted again. Should a long gap while cooling go back to `melt`?
+12. **A second machine with the same batch name takes on the first one's temper.** In temper, another
+    machine sends the same `BATCH`, and its first reading, `READ 505 22`, gets
+    `OK heat rewarm in-temper`. Its only sign is `OK resumed 500`. NOTES.md says that each batch needs its
+    own name. Should README.md say so, and that a machine with a fresh bowl must insist on `OK new`?
+13. **An overshoot that's badly written doesn't count.** In temper, `READ 510 40,5` gets
+    `ERR bad-arguments`, and sending it again can't help. After reconnecting, `READ 520 31.5` gets
+    `in-temper`. Should a `READ` that's refused, from rewarming on, lose the temper?
+14. **Restoring a copy of the data clears a later overshoot.** In temper, the folder is copied, and
+    `READ 510 40` gets `lost-overshoot`. On the copy, `READ 520 31.5` gets `in-temper`, if the machine
+    doesn't send 510 again. A mistyped `--data` starts with no batches, with only a warning in the log,
+    unless `DATA_THERE=1` is set. Should README.md cover backups and that setting?
+15. **A server that's out of memory can drop an overshoot.** With `STET_MEMORY=16M` and about 80,000
+    batches, `READ 510 40` in temper got a reset and no `ERR`, and `STATUS` still said `in-temper`. It
+    counted when it was sent again. 32M was enough for 100,000 batches. Should README.md give a minimum?
