@@ -911,6 +911,69 @@ test "a batch keeps its aims through a restart and an edit to the file" {
   })
 }
 
+// Runs the dark recipe of recipes.json. Connection A has melted batch x, and its last reading is
+// at 300.
+fn with_melted_dark(scenario: fn()) {
+  var dark =
+    with_fields(long_dark_json, `"working_seconds": 14400, "floor": 29, "cold_seconds": 300`)
+  dark = with_aim(dark, "melt", "47.5")
+  dark = with_aim(dark, "cool", "27.5")
+  dark = with_aim(dark, "rewarm", "31.5")
+  with_recipe(dark, () => {
+    expect send("A", "BATCH x dark") == "OK new"
+    send_range("A", 0, 290, "47.5", "OK hold melt not-yet")
+    expect send("A", "READ 300 47.5") == "OK cool cool not-yet"
+    scenario()
+  })
+}
+
+// The same, but the batch has gone on into temper, and its last reading is at 500.
+fn with_tempered_dark(scenario: fn()) {
+  with_melted_dark(() => {
+    send_range("A", 310, 420, "27.5", "OK hold cool not-yet")
+    expect send("A", "READ 430 27.5") == "OK heat rewarm not-yet"
+    rewarm(440, "not-yet")
+    scenario()
+  })
+}
+
+const just_tempered =
+  "OK dark rewarm in-temper at=500 celsius=31.5 hold=0 work=14400 cold=300 lost=-"
+
+test "a broken probe is refused, and the time that it was broken is a gap" {
+  with_tempered_dark(() => {
+    reply = write_bytes("A", "READ 510 -127\n", 10s)
+    expect reply.bytes() == "ERR bad-probe\n"
+    expect reply.is_closed()
+
+    expect send("B", "STATUS x") == just_tempered
+    expect send("B", "BATCH x dark") == "OK resumed 500"
+    expect send("B", "READ 810 31.5") == "OK heat melt lost-gap"
+  })
+}
+
+test "a probe is broken if its rounded reading is below -30, but never for a high one" {
+  with_tempered_dark(() => {
+    expect send("A", "READ 510 -30.00004") == "OK heat rewarm in-temper"
+    expect send("A", "READ 520 -30.00005") == "ERR bad-probe"
+
+    expect send("B", "BATCH x dark") == "OK resumed 510"
+    expect send("B", "READ 530 31.5") == "OK hold rewarm in-temper"
+    expect send("B", "STATUS x")
+      == "OK dark rewarm in-temper at=530 celsius=31.5 hold=0 work=14370 cold=290 lost=-"
+    expect send("B", "READ 540 850") == "OK cool melt lost-overshoot"
+  })
+}
+
+test "a broken probe is refused with no batch open, and doesn't wait for a disk that's full" {
+  with_tempered_dark(() => {
+    expect send("stranger", "READ 510 -127") == "ERR bad-probe"
+    set_disk_fault(:full, optional: true)
+    expect send("A", "READ 510 -127") == "ERR bad-probe"
+    expect look() == just_tempered
+  })
+}
+
 type Machine = first | second
 type BatchName = a | b
 type RecipeName = dark | milk
