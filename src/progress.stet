@@ -5,9 +5,12 @@ must not panic
 import bytes { Bytes }
 import ./recipe { Celsius, Recipe, Seconds, Segment, Target, Thousandths }
 
+// What a working probe can report. One that's unplugged gives a number such as -127.
+pub type Measured = Celsius where it >= -30
+
 // `at` is by the machine's clock, which may count from any moment. `known` is the highest time that
 // the reading's own connection knew of when it arrived.
-pub data Reading { at: Seconds, celsius: Celsius, known: Seconds? }
+pub data Reading { at: Seconds, celsius: Measured, known: Seconds? }
 
 pub fn Reading.is_copy_of(self, other: Reading) -> Bool {
   @at == other.at and @celsius == other.celsius
