@@ -31,6 +31,7 @@
 14. An aim changes only the action. My batch's segment, temper and times are just what they'd be
     without it.
 15. My batch keeps the aims that it began with, even if the file changes and the server restarts.
+16. A reading below -30 °C never gets `heat`, and changes nothing about my batch.
 
 ## Other rules
 - A batch is in temper only once the rewarming hold is over. Cooling below the working band loses the
@@ -44,6 +45,8 @@
 - If one reading gives several causes of a loss, the first of overshoot, gap, cold and age is reported.
 - A reading that's sent again can be a gap like any other, even if only its reply was lost.
 - A time goes by its rounded value, so -0.0004 is taken as 0. From -0.0005 down, it's refused.
+- `ERR bad-arguments` comes before `ERR bad-probe`. It's the answer if the time is bad too, or if the
+  temperature is too large to be rounded, as -1e38 is.
 - Several connections may name one batch, since a machine can reconnect before its old connection is
   known to be dead. `BATCH` doesn't cut off the others. All their readings count, so each batch needs
   a name of its own. Once one ends the batch, the others get `ERR no-batch` for a reading, and their

@@ -83,9 +83,14 @@ refused if they need more decimals than that.
   loss sends the batch back to `melt`, and is reported until it's in temper or is lost again.
 
 An error is `ERR` and a word, and **closes the connection**, so any requests that were sent behind it
-are ignored. The words are `unknown-command`, `bad-arguments`, `too-long`, `unknown-recipe`,
-`wrong-recipe` (the batch began with another), `no-batch`, `too-many-batches` (100,000 haven't been
-ended), `busy` and `not-saved` (the disk failed).
+are ignored. The words are `unknown-command`, `bad-arguments`, `bad-probe`, `too-long`,
+`unknown-recipe`, `wrong-recipe` (the batch began with another), `no-batch`, `too-many-batches` (100,000
+haven't been ended), `busy` and `not-saved` (the disk failed).
+
+### A broken probe
+A temperature that's below -30 °C once rounded gets `ERR bad-probe`, even if no batch is open. **The
+machine must then neither heat nor cool, and mustn't send that reading again.** The reading counts for
+nothing, so gaps are as if it had never been sent. No temperature is refused for being high.
 
 ### Working life
 - **Age** counts from the time of the reading that put the batch in temper. A reading more than
@@ -115,10 +120,10 @@ this one saves, so copy the data folder first if you may want to go back.
 ### Missing and late readings
 - Readings more than `max_gap_seconds` apart leave a **gap**. While melting or cooling, a gap starts
   the holding time again. From rewarming on it loses the temper, since it could hide an overshoot.
-- **A machine must send again each reading that got no `OK`.** After reconnecting, send `BATCH`
-  again, and then those readings and every other after T, in order. Gaps go by timestamps, so an
-  outage then leaves none. A machine that doesn't do this could leave out an overshoot that the
-  server never got to save.
+- **A machine must send again each reading that got no `OK`,** unless it got `ERR bad-probe`. After
+  reconnecting, send `BATCH` again, and then those readings and every other after T, in order. Gaps go
+  by timestamps, so an outage then leaves none. A machine that doesn't do this could leave out an
+  overshoot that the server never got to save.
 - Wait for each reply before you send the next reading. Otherwise one that has to be sent again may
   be so far before T that it's a gap.
 - A reading is **late** if its time isn't after the batch's latest, from any connection. Readings

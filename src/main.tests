@@ -1005,6 +1005,7 @@ type Step =
   | batch(Machine, BatchName, RecipeName)
   | read(Machine, Pause, Since, Heat)
   | read_unsaved(Machine, Pause, Since, Heat)
+  | read_unplugged(Machine, Pause)
   | hold_band(Machine)
   | end(Machine)
   | status(Machine, BatchName)
@@ -1067,6 +1068,7 @@ fn take_step(edit plain: model.Server, step: Step) {
       compare_reading(edit plain, machine, pause, heat.celsius, since, is_disk_full: true)
       set_disk_fault(:ok)
     }
+    :read_unplugged(machine, pause) => compare_reading(edit plain, machine, pause, -127)
     :hold_band(machine) => hold_band(edit plain, machine)
     :end(machine) => {
       expected = plain.end(machine.name)

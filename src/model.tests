@@ -165,6 +165,7 @@ pub fn Server.batch(edit self, connection: Str, name: Str, recipe: Str) -> Text 
 }
 
 pub fn Server.read(edit self, connection: Str, reading: Reading, is_disk_full: Bool) -> Text {
+  if reading.celsius < -30 { return "ERR bad-probe" }
   name = @named.get(connection) else return "ERR no-batch"
   edit batch = @batches.get(name) else return "ERR no-batch"
   edit known = @known.get(connection) else panic("the connection has named a batch")

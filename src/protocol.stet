@@ -1,5 +1,6 @@
 // The wording of the requests and replies. README.md describes it for those who build machines.
 import ./name { Name }
+import ./progress { Measured }
 import ./recipe { Celsius, Seconds, Thousandths }
 import ./refusal { Refusal }
 import ./rounding { read_nearest }
@@ -8,7 +9,7 @@ import ./status { Status }
 
 pub type Request =
   | batch(name: Name, recipe_name: Name)
-  | read(at: Seconds, celsius: Celsius)
+  | read(at: Seconds, celsius: Measured)
   | end
   | status(name: Name)
   | list(after: Name?)
@@ -17,7 +18,7 @@ pub fn parse(line: [u8]) -> Request {
   text = line.utf8() else fail Refusal.unknown_command
   match text.words().list() {
     ["BATCH", name, recipe_name] => :batch(parse_name(name), parse_name(recipe_name))
-    ["READ", at, celsius] => parse_read(at, celsius) else fail Refusal.bad_arguments
+    ["READ", at, celsius] => :read(parse_time(at), parse_temperature(celsius))
     ["END"] => :end
     ["STATUS", name] => :status(parse_name(name))
     ["LIST"] => :list(none)
@@ -29,8 +30,14 @@ pub fn parse(line: [u8]) -> Request {
 
 fn parse_name(word: Str) -> Name { Name.of(word) else fail Refusal.bad_arguments }
 
-fn parse_read(at: Str, celsius: Str) -> Request? {
-  :read(try Seconds.of(try read_nearest<Thousandths>(at)), try read_nearest<Celsius>(celsius))
+fn parse_time(word: Str) -> Seconds {
+  time = read_nearest<Thousandths>(word) else fail Refusal.bad_arguments
+  Seconds.of(time) else fail Refusal.bad_arguments
+}
+
+fn parse_temperature(word: Str) -> Measured {
+  celsius = read_nearest<Celsius>(word) else fail Refusal.bad_arguments
+  Measured.of(celsius) else fail Refusal.bad_probe
 }
 
 // `latest` tells a machine that has reconnected where to carry on from.

@@ -33,7 +33,7 @@ test "a number is rounded once, with a half going away from 0" {
 test "a number is too large if it's rounded past the largest" {
   expect parse("READ 9223372036854775.8074 922337203685477.58074")
     == :read(9223372036854775.807, 922337203685477.5807)
-  expect parse("READ 0 -922337203685477.58084") == :read(0, -922337203685477.5808)
+  expect parse("READ 0 -922337203685477.58084") fails :bad_probe
   expect parse("READ 9223372036854775.8075 31") fails :bad_arguments
   expect parse(
     "READ 1 {each("922337203685477.58075", "-922337203685477.58085", "99999999999999999999", "1e999")}"
@@ -88,12 +88,14 @@ fn Number.nearest(self, places: Size) -> Int? {
   rounded.to_int()
 }
 
-test "any temperature is rounded to the nearest, unless it's too large" (number: Number) {
+test "any temperature is rounded to the nearest, unless that's too large or below -30" (
+  number: Number,
+) {
   line = "READ 1 {number.text()}"
-  if number.nearest(4) is some(units) {
-    expect parse(line) == :read(1, Celsius.units(units))
-  } else {
-    expect parse(line) fails :bad_arguments
+  match number.nearest(4) {
+    some(units) if units < -300_000 => expect parse(line) fails :bad_probe
+    some(units) => expect parse(line) == :read(1, Celsius.units(units))
+    none => expect parse(line) fails :bad_arguments
   }
 }
 

@@ -110,6 +110,28 @@ test "a recipe that was saved before there were aims has none" {
   expect earlier_dark().target(each(Segment.all)).aim is none
 }
 
+data ProgressWithCelsius {
+  segment: Segment,
+  temper: Temper,
+  latest: Seconds?,
+  held_since: Seconds?,
+  celsius: recipe.Celsius?,
+}
+
+ProgressWithCelsius is Bytes
+
+test "a batch that was saved with a broken probe's reading still opens" {
+  saved = bytes.encode(ProgressWithCelsius {
+    segment: :cool,
+    temper: :not_yet,
+    latest: 40,
+    held_since: none,
+    celsius: -127,
+  })
+
+  expect bytes.try_decode<Progress>(saved)?.celsius == -127
+}
+
 test "a batch from before working lives has no limits, and its temperature and loss aren't known" {
   (earlier, before, after) = each(
     (
