@@ -974,6 +974,36 @@ test "a broken probe is refused with no batch open, and doesn't wait for a disk 
   })
 }
 
+test "chocolate that was left overnight while cooling has to be melted again" {
+  with_melted_dark(() => {
+    expect send("B", "BATCH x dark") == "OK resumed 300"
+    expect send("B", "READ 86400 18") == "OK heat melt lost-gap"
+    expect look() == "OK dark melt lost-gap at=86400 celsius=18 hold=300 work=- cold=- lost=86400"
+    send_range("B", 86410, 86530, "27.5", "OK heat melt lost-gap")
+    send_range("B", 86540, 86600, "31.5", "OK heat melt lost-gap")
+  })
+}
+
+test "while cooling, a jump of 600 seconds starts the hold again, and a longer one is a loss" {
+  with_melted_dark(() => {
+    send_range("A", 310, 400, "27.5", "OK hold cool not-yet")
+    expect send("A", "READ 1000 27.5") == "OK hold cool not-yet"
+    expect look() == "OK dark cool not-yet at=1000 celsius=27.5 hold=120 work=- cold=- lost=-"
+    expect send("A", "READ 1600.001 47.5") == "OK hold melt lost-gap"
+    expect look()
+      == "OK dark melt lost-gap at=1600.001 celsius=47.5 hold=300 work=- cold=- lost=1600.001"
+  })
+}
+
+test "while cooling, a clock that jumps back is a loss" {
+  with_melted_dark(() => {
+    expect send("B", "BATCH x dark") == "OK resumed 300"
+    expect send("B", "READ 270 47.5") == "OK cool cool not-yet late"
+    expect send("B", "READ 0 18") == "OK heat melt lost-gap late"
+    expect look() == "OK dark melt lost-gap at=300 celsius=47.5 hold=300 work=- cold=- lost=0"
+  })
+}
+
 type Machine = first | second
 type BatchName = a | b
 type RecipeName = dark | milk

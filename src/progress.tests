@@ -71,6 +71,12 @@ test "a gap starts the holding time again" {
   expect outcome("{melted} 40:27 9000:27") == "cool not-yet"
 }
 
+test "while cooling, a jump of over 600 seconds is a loss only if the recipe calls it a gap" {
+  patient = Recipe { ..dark(), max_gap_seconds: 1000 }
+  expect outcome("{melted} 40:27 1040:27", patient) == "rewarm not-yet"
+  expect outcome("{melted} 40:27 1040.001:27", patient) == "melt lost-gap"
+}
+
 test "from rewarming on, a gap loses the temper" {
   expect outcome("{cooled} 76:31.5") == "melt lost-gap"
   expect outcome("{tempered} 95:31.5") == "rewarm in-temper"
