@@ -43,9 +43,24 @@ pub spec fn held(
   }
 }
 
+// The chocolate can't have set unseen just before reading i. Its clock hasn't jumped back, and it
+// has gone forward by no more than the recipe's gap or 600 seconds.
+pub spec fn follows_on(recipe: Recipe, readings: [Reading], i: Int) -> Bool {
+  if not 0 <= i < readings.size { return false }
+  reading = readings[i]
+  has_jumped_back = reading.known is some(known)
+    and known - reading.at > recipe.max_gap_seconds
+    and any earlier in 0..i { reading.at <= readings[earlier].at }
+
+  not has_jumped_back and any earlier in 0..i {
+    pause = reading.at - readings[earlier].at
+    pause <= recipe.max_gap_seconds or pause <= 600
+  }
+}
+
 // A new batch is at the start of melting, and so is one that has just lost its temper. From there,
-// whatever readings follow, it's in temper only after they have held each band in turn, and have
-// all been within the limit since cooling ended.
+// whatever readings follow, it's in temper only after they have held each band in turn, have all
+// followed on since melting ended, and have all been within the limit since cooling ended.
 pub proof fn temper_takes_all_three_segments(start: Progress, recipe: Recipe, readings: [Reading]) {
   require start.segment is :melt and start.held_since is none
 
@@ -56,6 +71,7 @@ pub proof fn temper_takes_all_three_segments(start: Progress, recipe: Recipe, re
           held(recipe, :melt, readings, 0, melted)
             and held(recipe, :cool, readings, melted, cooled)
             and held(recipe, :rewarm, readings, cooled, rewarmed)
+            and every i in melted..readings.size { follows_on(recipe, readings, i) }
             and every i in cooled..readings.size { readings[i].celsius <= recipe.limit }
         }
       }
@@ -205,6 +221,13 @@ proof fn marks_are_right(start: Progress, recipe: Recipe, readings: [Reading], c
 
   claim if now.segment is not :melt {
     0 <= at.melted <= count and held(recipe, :melt, readings, 0, at.melted)
+  }
+
+  claim every i in 0..count { now.latest is some(latest) and readings[i].at <= latest }
+  claim if now.segment is not :melt {
+    0 <= at.latest < count
+      and now.latest == readings[at.latest].at
+      and every i in at.melted..count { follows_on(recipe, readings, i) }
   }
 
   claim if now.segment is :rewarm {
