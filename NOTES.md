@@ -32,6 +32,8 @@
     without it.
 15. My batch keeps the aims that it began with, even if the file changes and the server restarts.
 16. A reading below -30 °C never gets `heat`, and changes nothing about my batch.
+17. After any gap while cooling, other than a jump forward of 600 seconds or less, my batch isn't in
+    temper until all three segments have been run again.
 
 ## Other rules
 - A batch is in temper only once the rewarming hold is over. Cooling below the working band loses the

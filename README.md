@@ -118,8 +118,11 @@ until they're known. One that was saved before there were aims has none. Those v
 this one saves, so copy the data folder first if you may want to go back.
 
 ### Missing and late readings
-- Readings more than `max_gap_seconds` apart leave a **gap**. While melting or cooling, a gap starts
-  the holding time again. From rewarming on it loses the temper, since it could hide an overshoot.
+- Readings more than `max_gap_seconds` apart leave a **gap**.
+  - While melting, a gap starts the holding time again.
+  - While cooling, so does a jump forward of 600 seconds or less. Any other gap loses the batch, since
+    the chocolate may have set.
+  - From rewarming on, every gap loses the temper, since it could hide an overshoot.
 - **A machine must send again each reading that got no `OK`,** unless it got `ERR bad-probe`. After
   reconnecting, send `BATCH` again, and then those readings and every other after T, in order. Gaps go
   by timestamps, so an outage then leaves none. A machine that doesn't do this could leave out an
@@ -142,10 +145,12 @@ this one saves, so copy the data folder first if you may want to go back.
 **A batch and the readings that are saved for it**
 - Whatever readings a batch gets, it's in temper only after they have stayed in each of the three
   bands in turn, for the full holding time and without a gap, and none has been over the limit since
-  cooling ended. After a loss, only the readings that follow it count.
+  cooling ended. Since melting ended, they have left no gap but a jump forward of 600 seconds or less.
+  After a loss, only the readings that follow it count.
 - From rewarming on, a reading over the limit always sends the batch back to melting as
-  `lost-overshoot`, and any other after a gap does so as `lost-gap`. That word stays until the batch
-  is in temper or is lost again.
+  `lost-overshoot`, and any other after a gap does so as `lost-gap`. While cooling, a reading does so
+  just if it's after a gap other than such a short jump. That word stays until the batch is in temper or
+  is lost again.
 - A segment ends as soon as a new reading completes its holding time, and a late one never ends it.
 - A batch stays in temper until an overshoot, a gap, or too much cold time or age. If a reading gives
   several of those, the first is reported.

@@ -1012,6 +1012,8 @@ table Pause | seconds: Int {
   usual     | 10
   longest   | 15
   too_long  | 16
+  rest      | 600
+  long_rest | 601
   same_time | 0
   back      | -15
   far_back  | -16

@@ -61,19 +61,21 @@ fn Batch.read(edit self, sent: Sent) -> Text {
     @latest() is some(at) and reading.at - at > max_gap
   }
 
+  is_short_jump = not is_late and @times.any(at => reading.at - at <= 600)
+
   @times.push(reading.at)
   if not is_late { @celsius = reading.celsius }
   if @temper == "in-temper" and not is_late { @working.push(reading) }
 
+  (name, low, high, hold) = segments[@segment]
   causes: List<(Text, Bool)> = [
-    ("overshoot", reading.celsius > limit),
-    ("gap", is_gap),
+    ("overshoot", name == "rewarm" and reading.celsius > limit),
+    ("gap", is_gap and (name == "rewarm" or (name == "cool" and not is_short_jump))),
     ("cold", @cold_time() > @life.cold),
     ("age", @life.working is some(working) and @age() > working),
   ]
 
-  (name, low, high, hold) = segments[@segment]
-  if name == "rewarm" and causes.first_where(cause => cause.1) is some((word, _)) {
+  if causes.first_where(cause => cause.1) is some((word, _)) {
     @temper = "lost-{word}"
     @lost_at = reading.at
     @working.clear()

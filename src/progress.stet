@@ -67,6 +67,14 @@ fn Progress.is_after_gap(self, recipe: Recipe, reading: Reading) -> Bool {
   }
 }
 
+const max_cooling_pause: Seconds = 600
+
+// Melted chocolate may set during a gap, unless that's known to be short.
+fn Progress.may_have_set(self, recipe: Recipe, reading: Reading) -> Bool {
+  is_short = @latest is some(latest) and 0 < reading.at - latest <= max_cooling_pause
+  @is_after_gap(recipe, reading) and not is_short
+}
+
 // The cold time that a reading adds.
 fn Progress.cold_added(self, recipe: Recipe, reading: Reading) -> Thousandths {
   if @temper is not :in_temper or @is_late(reading) { return 0 }
@@ -101,6 +109,7 @@ pub fn Progress.is_worn_by(self, recipe: Recipe, reading: Reading) -> Bool {
 
 // The first reason for which a reading loses the temper, if it has any.
 fn Progress.loss(self, recipe: Recipe, reading: Reading) -> Temper? {
+  if @segment is :cool and @may_have_set(recipe, reading) { return :lost_gap }
   if @segment is not :rewarm { return none }
   if reading.celsius > recipe.limit { return :lost_overshoot }
   if @is_after_gap(recipe, reading) { return :lost_gap }  // A gap could hide an overshoot.
@@ -114,6 +123,8 @@ pub fn Progress.after(self, recipe: Recipe, reading: Reading) -> Progress {
   spec has_jumped_ahead = @latest is some(at) and reading.at - at > recipe.max_gap_seconds
   spec has_jumped_back = reading.known is some(at) and at - reading.at > recipe.max_gap_seconds
   spec has_gap = has_jumped_ahead or (not is_new and has_jumped_back)
+  spec is_short_pause = is_new and @latest is some(at) and reading.at - at <= 600
+  spec is_bad_gap = has_gap and (@segment is :rewarm or (@segment is :cool and not is_short_pause))
   spec is_overshoot = @segment is :rewarm and reading.celsius > recipe.limit
   spec is_working = @temper is :in_temper and is_new
   spec is_cold = is_working and recipe.floor is some(floor) and reading.celsius < floor
@@ -123,7 +134,7 @@ pub fn Progress.after(self, recipe: Recipe, reading: Reading) -> Progress {
     and @tempered_at is some(at)
     and recipe.working_seconds is some(allowed)
     and reading.at - at > allowed
-  spec is_lost = is_overshoot or (@segment is :rewarm and has_gap) or has_set or has_aged
+  spec is_lost = is_overshoot or is_bad_gap or has_set or has_aged
 
   // An overshoot always sends the batch back to the start, whatever its timestamp.
   claim if is_overshoot { result.temper is :lost_overshoot }

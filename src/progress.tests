@@ -68,10 +68,12 @@ test "a gap starts the holding time again" {
   expect outcome("0:46 15:46 30:46") == "cool not-yet"
   expect outcome("0:46 15:46 30.001:46 45:46 60:46") == "melt not-yet"
   expect outcome("0:46 15:46 30.001:46 45:46 60:46 60.001:46") == "cool not-yet"
-  expect outcome("{melted} 40:27 9000:27") == "cool not-yet"
+  expect outcome("{melted} 40:27 640:27") == "cool not-yet"
 }
 
 test "while cooling, a jump of over 600 seconds is a loss only if the recipe calls it a gap" {
+  expect outcome("{melted} 40:27 9000:27") == "melt lost-gap"
+
   patient = Recipe { ..dark(), max_gap_seconds: 1000 }
   expect outcome("{melted} 40:27 1040:27", patient) == "rewarm not-yet"
   expect outcome("{melted} 40:27 1040.001:27", patient) == "melt lost-gap"

@@ -288,7 +288,8 @@ pub fn State.record_with_unsaved(
     if unsaved.coolest.celsius < band.low or unsaved.hottest.celsius > band.high {
       (was, now) = (before.progress, saved.progress)
       has_ended_segment = match was.segment {
-        :melt | :cool => now.segment != was.segment
+        :melt => now.segment is not :melt
+        :cool => now.segment is :rewarm
         :rewarm => now.temper is :in_temper and was.temper is not :in_temper
       }
 
