@@ -1004,6 +1004,25 @@ test "while cooling, a clock that jumps back is a loss" {
   })
 }
 
+test "an overshoot is saved once the disk recovers, so that a restart doesn't clear it" {
+  with_tempered_dark(() => {
+    set_disk_fault(each(:full, :error))
+    expect send("A", "READ 510 40") == "ERR not-saved"
+    set_disk_fault(:ok)
+    if each(true, false) {
+      wait(5s)
+      kill()
+    } else {
+      send_sigterm()
+    }
+
+    start([])
+    expect look() == "OK dark melt lost-overshoot at=510 celsius=40 hold=300 work=- cold=- lost=510"
+    expect send("B", "BATCH x dark") == "OK resumed 510"
+    expect send("B", "READ 510 40") == "OK heat melt lost-overshoot late"
+  })
+}
+
 type Machine = first | second
 type BatchName = a | b
 type RecipeName = dark | milk
