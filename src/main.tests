@@ -1306,12 +1306,51 @@ test "every reading that was sent counts, whenever the machine hangs up" (bursts
   })
 }
 
+// A reading that gets ERR not-saved, and how long the disk then stays down.
+data Failure { name: BatchName, seconds: WearSeconds, heat: Heat, outage_ms: OutageMs }
+type OutageMs = Int where 0 <= it <= 20_000
+type Failures = List<Failure> where 1 <= it.size <= 4
+type Fault = full | error
+type Ending = kill | power_loss | clean_stop
+
+// This doesn't know how the server keeps unsaved readings, and doesn't ask the model.
+test "no restart clears an overshoot once the disk has worked for 5 seconds, or at a clean stop" (
+  fault: Fault,
+  failures: Failures,
+  ending: Ending,
+) {
+  with_server(() => {
+    for name in BatchName.all { hold_until_nearly("machine", 85, name.name) }
+
+    set_disk_fault(if fault is :full { :full } else { :error })
+    for index, failure in failures {
+      request = "BATCH {failure.name.name} dark\nREAD {80 + failure.seconds} {failure.heat.celsius}"
+      expect send("machine {index}", request).ends_with("ERR not-saved")
+      wait(Duration.from_ms(failure.outage_ms))
+    }
+
+    set_disk_fault(:ok)
+    if ending is not :clean_stop { wait(5s) }
+    match ending {
+      :kill => kill()
+      :power_loss => power_loss()
+      :clean_stop => send_sigterm()
+    }
+
+    start([])
+    for name in BatchName.all {
+      has_overshot = failures.any(failure => failure.name == name and failure.heat.celsius > 33)
+      expect send("viewer", "STATUS {name.name}").contains("melt lost-overshoot") == has_overshot
+    }
+  })
+}
+
 // Where a reading is, by the band of the segment that's running.
 type Place = below | bottom | top | above
 
-// Starts batch b, and keeps it in each band in turn until five seconds before `end`.
-fn hold_until_nearly(connection: Str, end: Int) {
-  var lines = "BATCH b dark"
+// Starts a batch, and keeps it in each band in turn until five seconds before `end`.
+fn hold_until_nearly(connection: Str, end: Int, name: Str = "b") {
+  var lines = "BATCH {name} dark"
   for at in 5..end by 5 {
     lines.add("\nREAD {at} {if at <= 35 { 45 } else if at <= 60 { 27 } else { 31 }}")
   }
