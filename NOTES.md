@@ -11,7 +11,8 @@
 2. A segment ends when the readings have stayed in its band for the full holding time, and no sooner.
 3. Once my batch goes over the limit, from rewarming on, it's out of temper until all three segments
    have been run again, even if it comes back to target.
-4. Reconnecting never clears an overshoot, and nor does a restart of the server once it's saved.
+4. Reconnecting never clears an overshoot, and nor does a restart of the server once it's saved, or
+   once the disk has worked for 5 seconds.
 5. My machine is told to heat below the running segment's band, and to cool above it. In the band,
    it's told to heat if it's more than 0.1 °C below the segment's aim, to cool if it's more than
    0.1 °C above, and to hold otherwise, or if there's no aim.
@@ -61,9 +62,10 @@
   3. The hottest that's above the band, or else the coolest that's below it.
 
   For 1 and 3 the next reading is a candidate too, and if it's chosen, it's saved alone. A late one
-  goes by the time that its own connection knew of. The rest count only if the machine sends them
-  again. After `OK new` there are none. The cold time of 2 runs from the last saved reading, which can
-  be too much if a machine moves on without sending the others again.
+  goes by the time that its own connection knew of. An overshoot is also saved by itself, once the
+  disk works. Either way, the rest count only if the machine sends them again.
+  After `OK new` there are none. The cold time of 2 runs from the last saved reading, which can be too
+  much if a machine moves on without sending the others again.
 - A connection is closed after 10 minutes of silence, or if a line takes over 30 seconds to arrive or
   is over 256 bytes. Its batch is kept.
 - If a reply can't be sent, the requests that have arrived are still handled, but get no `OK`.

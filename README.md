@@ -141,6 +141,17 @@ this one saves, so copy the data folder first if you may want to go back.
   heat that arrives from rewarming on is an overshoot.
 - If every reading is `late`, the machine's clock has jumped. Send `END`, and start the batch again.
 
+### When the disk fails
+A reading that gets `ERR not-saved` waits in memory for the batch's next one. **An overshoot doesn't
+wait for that.** The server tries to save it every second, so it's saved within 5 seconds of the disk
+working again, and tries once more at a clean stop. It's then a saved reading, so T counts it and a
+copy of it is late.
+
+**A restart can still forget an overshoot that got `ERR not-saved`** if the disk is failing when the
+server stops, or if the server is killed or loses power before the disk has worked for 5 seconds. Only
+the machine's sending it again covers that. The same goes for a hot reading that arrives before the end
+of cooling has been saved, since it isn't yet an overshoot.
+
 ## What's proved
 **A batch and the readings that are saved for it**
 - Whatever readings a batch gets, it's in temper only after they have stayed in each of the three
@@ -176,9 +187,9 @@ this one saves, so copy the data folder first if you may want to go back.
 - The store also checks each save as it runs. It refuses one that gives a batch a head start, changes
   its recipe, confuses it with an earlier batch of that name, turns a loss into `not-yet`, or puts it
   in temper straight from melting or without a new reading.
-- Only `READ` moves a batch and only `END` removes one. Each acts on the batch that its connection
-  opened last, and on no other, not even a later one of the same name. So neither `BATCH` nor a
-  dropped connection clears a saved overshoot.
+- Only `READ`, or saving an overshoot that one brought, moves a batch, and only `END` removes one. Each
+  request acts on the batch that its connection opened last, and on no other, not even a later one of
+  the same name. So neither `BATCH` nor a dropped connection clears a saved overshoot.
 - Each reading carries the highest time that its connection knew of: what its last `BATCH` was told,
   or any higher time that it had sent since.
 - Each line that's read from a connection is handled, and the server goes on reading until a request
@@ -189,8 +200,10 @@ this one saves, so copy the data folder first if you may want to go back.
 
 **Readings that couldn't be saved**
 
-These are kept in memory, so **a restart forgets them, even an overshoot**. They're also forgotten when
-their batch is ended, or `BATCH` answers `OK new`. Until then:
+These are kept in memory, so **a restart forgets any that are still unsaved**. They're also forgotten
+when their batch is ended, or `BATCH` answers `OK new`. Until then:
+- Only an overshoot is saved with no request. It goes to its own batch, never to a later one of that
+  name, and isn't let go until it's on disk. That it's saved in time is only tested.
 - If one is an overshoot, the batch's next reading is answered `lost-overshoot`, and `STATUS` doesn't
   call the batch in temper meanwhile.
 - If one is outside the band, the holding time starts again with the next reading.
@@ -220,6 +233,7 @@ code that would replace the whole table.
 - That what a machine sent before it hung up can still be read.
 - Keeping an overshoot through restarts, crashes, power failures and a failing disk, and a working
   life and aims through a power failure.
+- That a waiting overshoot is saved within 5 seconds of the disk working again, and at a clean stop.
 - That the sample recipes bring a simulated bowl into temper, though it switches off on `hold`.
 - Connections that act on one batch at the same time.
 
@@ -229,7 +243,8 @@ and a kill. `.ci/run` has the commands for all the proofs and tests.
 
 ## The code
 In src/, recipe.stet has the recipes, progress.stet the tempering rules, and history.stet the proofs
-about whole series of readings. state.stet has the saved batches and the store's rules, and
-unsaved.stet the readings that haven't reached the disk. status.stet works out what a batch has left,
-protocol.stet has the wording, rounding.stet reads a machine's numbers, and talk.stet handles a
-connection. The claims in main.stet say what may move or remove a batch.
+about whole series of readings. state.stet has the saved batches and the store's rules.
+unsaved.stet has the readings that haven't reached the disk, and overshoots.stet saves the overshoots
+among them. status.stet works out what a batch has left, protocol.stet has the wording, rounding.stet
+reads a machine's numbers, and talk.stet handles a connection. The claims in main.stet say what may
+move or remove a batch.

@@ -9,6 +9,7 @@ import tasks
 import server/listener
 import server/saved_state
 import server/store
+import ./overshoots
 import ./progress
 import ./recipe { Recipes }
 import ./state { database }
@@ -23,13 +24,21 @@ data Options is cli.Cli {
 
 // The store's rules can't see requests, so they'd let a dropped connection end its batch, or a new
 // request make up readings. These leave one way to do each, and its claims tie it to its request.
-// `look_at` has claims that it changes nothing.
-claim never uses progress.Progress.after except [talk.record, talk.look_at]
+// `look_at` has claims that it changes nothing, and `overshoots.save` that it saves only an
+// overshoot that has arrived.
+claim never uses progress.Progress.after except [talk.record, talk.look_at, overshoots.save]
 claim never uses talk.record except [talk.Session.respond]
 claim never uses state.State.end except [talk.end]
 claim never uses talk.end except [talk.Session.respond]
 claim never uses talk.Session.respond except [talk.handle_connection]
-claim never uses Unsaved except [talk.open, talk.record, talk.end, talk.look_at]
+
+claim never uses Unsaved except [
+  talk.open,
+  talk.record,
+  talk.end,
+  talk.look_at,
+  overshoots.save_all,
+]
 
 // Nothing else removes a batch. The store's own code is let off, since it has tables of its own.
 claim never uses store.Table.remove except [
@@ -49,8 +58,10 @@ fn run_listener(address: net.Address, recipes: Recipes) {
     port => Console.line("listening on {address.line_with_port(port)}"),
     connection => talk.handle_connection(edit connection, recipes),
     talk.send_goodbye,
+    background: overshoots.keep_saving,
   )
   if not has_listened { tasks.quit(1) }
+  overshoots.save_all()  // The disk may have come back since the last try.
 }
 
 fn main() {

@@ -228,7 +228,8 @@ fn expect_fresh_batch(connection: Str) {
   expect send(connection, "BATCH b dark\nREAD 0 22") == "OK new\nOK heat melt not-yet"
 }
 
-// Leaves batch b with an overshoot that the server has seen, but couldn't save.
+// Leaves batch b with an overshoot that the server has seen, but couldn't save. It will try again
+// within a second, so a test checks that it's still told `OK resumed 80`.
 fn leave_unsaved_overshoot() {
   temper("overheated")
   set_disk_fault(:full)
@@ -265,7 +266,8 @@ test "whatever fails during END, a batch that starts anew inherits no reading" {
     if reply == "OK new" {
       expect send("machine", "READ 0 22") == "OK heat melt not-yet"
     } else {
-      expect reply == "OK resumed 80" and ended != "OK"
+      // The overshoot may have been saved meanwhile.
+      expect (reply == "OK resumed 80" or reply == "OK resumed 85") and ended != "OK"
     }
   })
 }
@@ -1023,6 +1025,95 @@ test "an overshoot is saved once the disk recovers, so that a restart doesn't cl
   })
 }
 
+test "an overshoot that's saved by itself never reaches a later batch of the same name" {
+  with_server(() => {
+    leave_unsaved_overshoot()
+    expect send("machine", "BATCH b dark") == "OK resumed 80"
+    set_disk_fault(:slow(2s))  // The server tries to save it while END is being saved.
+    simulate(only: [], () => {
+      expect send("machine", "END") == "OK"
+      set_disk_fault(:ok)
+      temper("machine")
+      wait(5s)
+    })
+
+    expect send("machine", "BATCH b dark\nREAD 90 31.5")
+      == "OK resumed 80\nOK hold rewarm in-temper"
+  })
+}
+
+test "an overshoot isn't taken for its own copy, however long it waits behind other saves" {
+  with_server(() => {
+    temper("machine")
+    set_disk_fault(:slow(2s))
+    (_, reply) = simulate(only: [], () => {
+      tasks.all(() => send("other", "BATCH a dark"), () => send("machine", "READ 85 34"))
+    })
+
+    expect reply == "OK heat melt lost-overshoot"
+  })
+}
+
+test "a clean stop saves an overshoot, however recently a sync failed" {
+  with_server(() => {
+    temper("machine")
+    set_disk_fault(:error)
+    _ = write_bytes("machine", "READ 85 34\n", 20ms)
+    wait(Duration.from_ms(each(0..120) * 10))
+    set_disk_fault(:ok)
+    send_sigterm()
+    start([])
+    expect send("viewer", "STATUS b").starts_with("OK dark melt lost-overshoot")
+  })
+}
+
+test "an overshoot is saved soon after a long outage, and its batch's other readings aren't" {
+  with_tempered_dark(() => {
+    for connection in ["B", "C"] { expect send(connection, "BATCH x dark") == "OK resumed 500" }
+    set_disk_fault(each(:full, :error))
+    expect send("A", "READ 505 20") == "ERR not-saved"
+    expect send("B", "READ 510 40") == "ERR not-saved"
+    expect send("C", "READ 520 19") == "ERR not-saved"
+    wait(5m)
+    set_disk_fault(:ok)
+    wait(5s)
+
+    expect look() == "OK dark melt lost-overshoot at=510 celsius=40 hold=300 work=- cold=- lost=510"
+    expect send("A", "BATCH x dark") == "OK resumed 510"
+    expect send("A", "READ 515 47.5") == "OK hold melt lost-overshoot"
+  })
+}
+
+test "a slow disk saves many batches' overshoots together" {
+  with_server(() => {
+    names = List.filled_by(12, number => "b{number}")
+    for name in names { hold_until_nearly(name, 85, name) }
+    set_disk_fault(:full)
+    for name in names { expect send(name, "READ 85 34") == "ERR not-saved" }
+    set_disk_fault(:slow(1s))
+    wait(5s)
+    power_loss()
+    set_disk_fault(:ok)
+    start([])
+    for name in names {
+      expect send("viewer", "STATUS {name}").contains("lost-overshoot")
+    }
+  })
+}
+
+test "any other unsaved reading waits for the next one, even if it's hot before rewarming" {
+  with_server(() => {
+    (end, celsius) = each((85, 20), (85, 33), (50, 40), (20, 60))
+    hold_until_nearly("machine", end)
+    set_disk_fault(:full)
+    expect send("machine", "READ {end} {celsius}") == "ERR not-saved"
+    set_disk_fault(:ok)
+    wait(10s)
+    expect send("viewer", "STATUS b").contains("at={end} celsius={celsius}")
+    expect send("machine", "BATCH b dark") == "OK resumed {end - 5}"
+  })
+}
+
 type Machine = first | second
 type BatchName = a | b
 type RecipeName = dark | milk
@@ -1106,6 +1197,15 @@ fn hold_band(edit plain: model.Server, machine: Machine) {
 
 // A machine goes back to batch b whenever it has none, so that most readings reach a batch.
 fn take_step(edit plain: model.Server, step: Step) {
+  // The disk stays full for as long as an overshoot waits, since the model can't tell just when
+  // that would be saved. It's given its 5 seconds before anything that needs the disk.
+  needs_disk = step is :batch(_, _, _) | :read(_, _, _, _) | :hold_band(_) | :end(_)
+  if plain.has_waiting_overshoot() and (needs_disk or not plain.batches.has("b")) {
+    set_disk_fault(:ok)
+    wait(5s)
+    plain.save_overshoots()
+  }
+
   for machine in Machine.all {
     if not plain.named.has(machine.name) { compare_batch(edit plain, machine, "b", "dark") }
   }
@@ -1117,7 +1217,7 @@ fn take_step(edit plain: model.Server, step: Step) {
     :read_unsaved(machine, pause, since, heat) => {
       set_disk_fault(:full, optional: true)
       compare_reading(edit plain, machine, pause, heat.celsius, since, is_disk_full: true)
-      set_disk_fault(:ok)
+      if not plain.has_waiting_overshoot() { set_disk_fault(:ok) }
     }
     :read_unplugged(machine, pause) => compare_reading(edit plain, machine, pause, -127)
     :hold_band(machine) => hold_band(edit plain, machine)
@@ -1140,6 +1240,7 @@ fn take_step(edit plain: model.Server, step: Step) {
     }
     :cut_power => {
       power_loss()
+      set_disk_fault(:ok)
       start([])
       for machine in Machine.all { close(machine.name) }
       plain.restart()
@@ -1321,11 +1422,14 @@ test "no restart clears an overshoot once the disk has worked for 5 seconds, or 
 ) {
   with_server(() => {
     for name in BatchName.all { hold_until_nearly("machine", 85, name.name) }
+    for index, failure in failures {
+      expect send("machine {index}", "BATCH {failure.name.name} dark") == "OK resumed 80"
+    }
 
     set_disk_fault(if fault is :full { :full } else { :error })
     for index, failure in failures {
-      request = "BATCH {failure.name.name} dark\nREAD {80 + failure.seconds} {failure.heat.celsius}"
-      expect send("machine {index}", request).ends_with("ERR not-saved")
+      request = "READ {80 + failure.seconds} {failure.heat.celsius}"
+      expect send("machine {index}", request) == "ERR not-saved"
       wait(Duration.from_ms(failure.outage_ms))
     }
 

@@ -113,6 +113,11 @@ fn Batch.waiting(self, next: List<Sent>) -> Sent? {
   overshoots.last() else cold_or_old.first() else above.last() else below.last()
 }
 
+fn Batch.waiting_overshoot(self) -> Sent? {
+  sent = try @waiting([])
+  if segments[@segment].0 == "rewarm" and sent.reading.celsius > limit { sent } else { none }
+}
+
 fn Batch.status(take self) -> Text {
   if @waiting([]) is some(sent) { _ = @read(sent) }
 
@@ -206,6 +211,19 @@ pub fn Server.list(self, after: Str) -> Text {
   }
 
   reply
+}
+
+pub fn Server.has_waiting_overshoot(self) -> Bool {
+  @batches.any((_, batch) => batch.waiting_overshoot() is not none)
+}
+
+// The disk has worked for 5 seconds.
+pub fn Server.save_overshoots(edit self) {
+  for _, edit batch in @batches {
+    sent = batch.waiting_overshoot() else continue
+    batch.unsaved.clear()
+    _ = batch.read(sent)
+  }
 }
 
 pub fn Server.hang_up(edit self, connection: Str) { _ = @named.swap_remove(connection) }

@@ -215,6 +215,32 @@ pub fn State.is_worn_by(self, id: BatchId, reading: Reading) -> Bool {
   @find(id) is some(batch) and batch.progress.is_worn_by(batch.recipe, reading)
 }
 
+pub fn State.is_overshot_by(self, id: BatchId, reading: Reading) -> Bool {
+  @find(id) is some(batch)
+    and batch.progress.segment is :rewarm
+    and reading.celsius > batch.recipe.limit
+}
+
+// Records a reading only if it's an overshoot, and returns whether it was.
+pub fn State.record_overshoot(edit self, id: BatchId, reading: Reading) -> Bool {
+  // It never reaches a later batch of that name, or any other batch.
+  spec found = (old self).find(id)
+  spec is_overshoot =
+    found is some(was) and was.progress.segment is :rewarm and reading.celsius > was.recipe.limit
+  claim succeeds and result == is_overshoot
+  claim if is_overshoot and found is some(was) {
+    @batches.get(id.name) == Batch { ..was, progress: was.progress.after(was.recipe, reading) }
+  }
+
+  claim every other: Name {
+    if other != id.name or not is_overshoot { @batches.get(other) == (old @batches).get(other) }
+  }
+
+  if not @is_overshot_by(id, reading) { return false }
+  _ = @record(id.name, reading)
+  true
+}
+
 // Returns the one unsaved reading that counts against the batch, if any does.
 fn Batch.stray(self, unsaved: Extremes?, wearing: Reading?) -> Reading? {
   spec is_over_limit = unsaved is some(extremes) and extremes.hottest.celsius > @recipe.limit

@@ -6,6 +6,7 @@ import ./progress { Reading }
 import ./recipe { Target }
 
 pub shared port Unsaved = Readings {
+  batches,
   waiting,
   note,
   mark_saved,
@@ -41,6 +42,8 @@ pub type Readings {
 }
 
 pub fn Readings.new() -> Readings { Readings {} }
+
+pub fn Readings.batches(self) -> List<BatchId> { @extremes.keys() }
 
 pub fn Readings.waiting(self, id: BatchId) -> Extremes? { @extremes.get(id) }
 
