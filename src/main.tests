@@ -1114,6 +1114,50 @@ test "any other unsaved reading waits for the next one, even if it's hot before 
   })
 }
 
+fn send_copies(connection: Str, count: Int, request: Str, reply: Str) {
+  for _ in 0..count { expect send(connection, request) == reply }
+}
+
+test "a stopped clock leaves a gap from the 21st reading on, and looking doesn't hide it" {
+  with_tempered_dark(() => {
+    send_copies("A", 19, "READ 500 15", "OK heat rewarm in-temper late")
+    expect send("A", "STATUS x") == just_tempered
+    expect send("A", "READ 500 15") == "OK heat melt lost-gap late"
+    expect send("A", "STATUS x")
+      == "OK dark melt lost-gap at=500 celsius=31.5 hold=300 work=- cold=- lost=500"
+  })
+}
+
+test "a stopped clock's count starts again with another time, or with BATCH" {
+  with_tempered_dark(() => {
+    for at in [510, 520] {
+      expect send("A", "READ {at} 31.5") == "OK hold rewarm in-temper"
+      send_copies("A", 19, "READ {at} 31.5", "OK hold rewarm in-temper late")
+    }
+
+    expect send("A", "BATCH x dark") == "OK resumed 520"
+    send_copies("A", 20, "READ 520 31.5", "OK hold rewarm in-temper late")
+  })
+}
+
+test "a stopped clock goes by the rounded time, on one connection, even if that's behind" {
+  with_melted_dark(() => {
+    expect send("B", "BATCH x dark") == "OK resumed 300"
+    for copies in 0..20 {
+      expect send("A", "READ 290.0001{copies} 27.5") == "OK hold cool not-yet late"
+      expect send("B", "READ {310 + copies} 27.5") == "OK hold cool not-yet"
+    }
+
+    expect send("A", "READ 289.9995 27.5") == "OK heat melt lost-gap late"
+
+    // Each further one is a gap too, so it starts the melting hold again.
+    send_range("B", 330, 350, "47.5", "OK hold melt lost-gap")
+    expect look().contains("hold=280")
+    expect send("A", "READ 290 47.5") == "OK hold melt lost-gap late"
+    expect look().contains("hold=300")
+  })
+}
+
 type Machine = first | second
 type BatchName = a | b
 type RecipeName = dark | milk
