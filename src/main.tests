@@ -1348,6 +1348,27 @@ test "the server agrees with the model about any aims" (
   with_recipe(recipe_json, () => compare_steps(plain, segments_run, steps))
 }
 
+type Copies = Int where 18 <= it <= 22
+type FewSteps = List<Step> where it.size <= 2
+type FewBools = List<Bool> where it.size <= 3
+
+// One connection sends the same time again and again, with other steps before, among and after.
+test "the server agrees with the model about a clock that stops" (
+  segments_run: SegmentCount,
+  before: FewSteps,
+  copies: Copies,
+  heat: Heat,
+  among: FewSteps,
+  are_saved: FewBools,
+  after: FewSteps,
+) {
+  repeated: Step = :read(:first, :same_time, :known, heat)
+  unsaved: Step = :read_unsaved(:first, :same_time, :known, heat)
+  ending = are_saved.map(is_saved => if is_saved { repeated } else { unsaved })
+  steps = before + List.filled(copies, repeated) + among + ending + after
+  with_server(() => compare_steps(model.Server {}, segments_run, steps))
+}
+
 // None of these is an overshoot, and few leave a gap, so a batch usually lasts until it's worn out.
 data Wear { seconds: WearSeconds, celsius: WearCelsius, is_saved: Bool }
 type WearSeconds = Int where -3 <= it <= 12

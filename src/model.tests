@@ -19,8 +19,9 @@ pub type Aims = Map<Text, Int>
 
 pub data Reading { at: Int, celsius: Int }
 
-// `has_jumped_back` says whether it was too long before a time that its connection knew of.
-pub data Sent { reading: Reading, has_jumped_back: Bool }
+// `has_jumped_back` says whether it was too long before a time that its connection knew of, and
+// `has_stopped` whether that connection had just sent the same time 20 times.
+pub data Sent { reading: Reading, has_jumped_back: Bool, has_stopped: Bool }
 
 pub data Batch {
   recipe: Text,
@@ -55,11 +56,12 @@ fn Batch.cold_time(self) -> Int {
 fn Batch.read(edit self, sent: Sent) -> Text {
   reading = sent.reading
   is_late = @times.any(at => at >= reading.at)
-  is_gap = if is_late {
-    sent.has_jumped_back
-  } else {
-    @latest() is some(at) and reading.at - at > max_gap
-  }
+  is_gap = sent.has_stopped
+    or if is_late {
+      sent.has_jumped_back
+    } else {
+      @latest() is some(at) and reading.at - at > max_gap
+    }
 
   is_short_jump = not is_late and @times.any(at => reading.at - at <= 600)
 
@@ -149,6 +151,7 @@ pub data Server {
   named: Map<Text, Text> = Map(),
   // The time that each connection was told then, and those that it has sent since.
   known: Map<Text, List<Int>> = Map(),
+  times_sent: Map<Text, List<Int>> = Map(),  // The same, without the one that it was told.
 }
 
 const ended = ""  // No batch can have this name.
@@ -161,6 +164,7 @@ pub fn Server.batch(edit self, connection: Str, name: Str, recipe: Str) -> Text 
   edit batch = @batches.get_or_insert(name, Batch { recipe, life: @life, aims: @aims })
   if batch.recipe != recipe { return "ERR wrong-recipe" }
   @named[connection] = name
+  @times_sent[connection] = []
   if batch.latest() is some(at) {
     @known[connection] = [at]
     return "OK resumed {at}"
@@ -176,8 +180,15 @@ pub fn Server.read(edit self, connection: Str, reading: Reading, is_disk_full: B
   name = @named.get(connection) else return "ERR no-batch"
   edit batch = @batches.get(name) else return "ERR no-batch"
   edit known = @known.get(connection) else panic("the connection has named a batch")
-  sent = Sent { reading, has_jumped_back: known.any(at => at - reading.at > max_gap) }
+  edit times = @times_sent.get(connection) else panic("the connection has named a batch")
+  sent = Sent {
+    reading,
+    has_jumped_back: known.any(at => at - reading.at > max_gap),
+    has_stopped: times.last_items(20).count(at => at == reading.at) == 20,
+  }
+
   known.push(reading.at)
+  times.push(reading.at)
   if is_disk_full {
     batch.unsaved.push(sent)
     return "ERR not-saved"
