@@ -21,7 +21,7 @@
    and however late.
 8. A late reading never ends a segment, puts my batch in temper or clears a loss.
 9. A clock that jumps back by more than the allowed gap, on one connection or against the T that it
-   was told, is still a gap.
+   was told, is still a gap. So is one that has stopped for over 20 readings on one connection.
 10. My batch is never called in temper once its readings show more age or cold time than its recipe
     allows. Only running all three segments again gives any back.
 11. `STATUS` never calls my batch in temper while the server holds an overshoot against it, even one

@@ -132,14 +132,19 @@ this one saves, so copy the data folder first if you may want to go back.
 - A reading is **late** if its time isn't after the batch's latest, from any connection. Readings
   that are still waiting on an old connection count too, when their turn comes, so the second copy
   of a reading is late.
-- A late reading is a gap only if it's more than `max_gap_seconds` before the highest time that its
-  own connection knows of. That's the T that its last `BATCH` was told, or any higher time that it
-  has sent since. After `OK new`, a connection knows of no time until it sends one.
+- A late reading is a gap only if its clock has jumped back or stopped.
+  - It has jumped back if it's more than `max_gap_seconds` before the highest time that its own
+    connection knows of. That's the T that its last `BATCH` was told, or any higher time that it has
+    sent since. After `OK new`, a connection knows of no time until it sends one.
+  - It has stopped if **one connection sends the same rounded time in more than 20 readings in a row**.
+    The 21st and each one after it is a gap. Only another time, or a `BATCH`, starts that count again,
+    so a machine that reconnects more often than every 21 readings isn't caught.
 - A late reading can count against a batch, but never for it. It overshoots if it's over the limit,
   and restarts the holding time if it's outside the band. It's judged by the segment that's running
   when it arrives, so **a very old copy can still count against a good batch**. One at melting
   heat that arrives from rewarming on is an overshoot.
-- If every reading is `late`, the machine's clock has jumped. Send `END`, and start the batch again.
+- If every reading is `late`, the machine's clock has jumped or stopped. Send `END`, and start the
+  batch again.
 
 ### When the disk fails
 A reading that gets `ERR not-saved` waits in memory for the batch's next one. **An overshoot doesn't
@@ -171,8 +176,8 @@ of cooling has been saved, since it isn't yet an overshoot.
 - A batch keeps the time and temperature of its latest reading that wasn't late, and the time of a
   loss for as long as that's reported.
 - A late reading never puts a batch in temper or clears a loss. It's a gap just when it's more than
-  the allowed gap before the highest time that its own connection knew of. One that's in the band,
-  and isn't before that time, changes nothing.
+  the allowed gap before the highest time that its own connection knew of, or its clock has stopped.
+  Any other that's in the band, and isn't before that time, changes nothing.
 - The action, segment and temper that are worked out for a reply match the batch's new state. A reading
   is late just when its time isn't after the latest.
 - The action is `heat` just when the reading is below that segment's band or more than 0.1 °C below its
@@ -191,7 +196,8 @@ of cooling has been saved, since it isn't yet an overshoot.
   request acts on the batch that its connection opened last, and on no other, not even a later one of
   the same name. So neither `BATCH` nor a dropped connection clears a saved overshoot.
 - Each reading carries the highest time that its connection knew of: what its last `BATCH` was told,
-  or any higher time that it had sent since.
+  or any higher time that it had sent since. Its clock counts as stopped just when the 20 readings
+  before it, on that connection and since that `BATCH`, had the same time.
 - Each line that's read from a connection is handled, and the server goes on reading until a request
   fails or no more can be read, even if it can't send the replies.
 - Naming a saved batch again changes nothing about it, and gives its latest time. The check of a
@@ -229,7 +235,8 @@ code that would replace the whole table.
 - That a valid request gets as far as the store, and is answered.
 - Wording and sending the replies, closing a connection after an error, the time limits, the longest
   line and `ERR busy`.
-- That a connection keeps its batch, and the time that it knows of, from one request to the next.
+- That a connection keeps its batch, the time that it knows of and its count of readings at one time,
+  from one request to the next.
 - That what a machine sent before it hung up can still be read.
 - Keeping an overshoot through restarts, crashes, power failures and a failing disk, and a working
   life and aims through a power failure.

@@ -22,6 +22,7 @@ pub spec fn stayed(
   target = target_of(recipe, segment)
   0 <= first < end <= readings.size
     and every i in first..end { target.low <= readings[i].celsius <= target.high }
+    and every i in first + 1..end { not readings[i].is_stuck }
     and every i in first + 1..end {
       any earlier in first..i {
         readings[i].at - readings[earlier].at <= recipe.max_gap_seconds
@@ -43,8 +44,8 @@ pub spec fn held(
   }
 }
 
-// The chocolate can't have set unseen just before reading i. Its clock hasn't jumped back, and it
-// has gone forward by no more than the recipe's gap or 600 seconds.
+// The chocolate can't have set unseen just before reading i. Its clock hasn't stopped or jumped
+// back, and has gone forward by no more than the recipe's gap or 600 seconds.
 pub spec fn follows_on(recipe: Recipe, readings: [Reading], i: Int) -> Bool {
   if not 0 <= i < readings.size { return false }
   reading = readings[i]
@@ -52,7 +53,7 @@ pub spec fn follows_on(recipe: Recipe, readings: [Reading], i: Int) -> Bool {
     and known - reading.at > recipe.max_gap_seconds
     and any earlier in 0..i { reading.at <= readings[earlier].at }
 
-  not has_jumped_back and any earlier in 0..i {
+  not reading.is_stuck and not has_jumped_back and any earlier in 0..i {
     pause = reading.at - readings[earlier].at
     pause <= recipe.max_gap_seconds or pause <= 600
   }

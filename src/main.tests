@@ -107,7 +107,9 @@ test "an overshoot counts even if the machine has stopped reading, and no reply 
   with_server(() => {
     temper("deaf")
     set_disk_fault(:slow(1s))
-    backlog = "READ 80 31.5\n".repeat(2500)  // Its replies are more than the network holds.
+
+    // Its replies are more than the network holds.
+    backlog = "READ 79 31.5\nREAD 80 31.5\n".repeat(1250)
     expect write_bytes("deaf", "{backlog}READ 86 34\n", 10ms).bytes().is_empty()
     set_disk_fault(:ok)
     wait(2m)
@@ -428,7 +430,7 @@ test "the time that a line spends waiting for its turn doesn't count against its
   with_server(() => {
     temper("machine")
     set_disk_fault(:slow(1s))
-    backlog = "READ 80 31.5\n".repeat(40)
+    backlog = "READ 79 31.5\nREAD 80 31.5\n".repeat(20)
     expect write_bytes("machine", "{backlog}READ 90", 10ms).bytes().is_empty()
     wait(50s)
     _ = write_bytes("machine", "", 1s)

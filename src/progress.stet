@@ -9,8 +9,9 @@ import ./recipe { Celsius, Recipe, Seconds, Segment, Target, Thousandths }
 pub type Measured = Celsius where it >= -30
 
 // `at` is by the machine's clock, which may count from any moment. `known` is the highest time that
-// the reading's own connection knew of when it arrived.
-pub data Reading { at: Seconds, celsius: Measured, known: Seconds? }
+// the reading's own connection knew of when it arrived, and `is_stuck` says that the connection had
+// sent this same time so often that its clock must have stopped.
+pub data Reading { at: Seconds, celsius: Measured, known: Seconds?, is_stuck: Bool = false }
 
 pub fn Reading.is_copy_of(self, other: Reading) -> Bool {
   @at == other.at and @celsius == other.celsius
@@ -57,9 +58,10 @@ pub fn Progress.is_late(self, reading: Reading) -> Bool {
   @latest is some(latest) and reading.at <= latest
 }
 
-// A clock that jumps back leaves a gap too, since it hides how much time has passed. That goes by
-// the reading's own connection, which may just have fallen behind another.
+// A clock that stops or jumps back leaves a gap too, since it hides how much time has passed. That
+// goes by the reading's own connection, which may just have fallen behind another.
 fn Progress.is_after_gap(self, recipe: Recipe, reading: Reading) -> Bool {
+  if reading.is_stuck { return true }
   if @is_late(reading) {
     reading.known is some(known) and known - reading.at > recipe.max_gap_seconds
   } else {
@@ -72,7 +74,7 @@ const max_cooling_pause: Seconds = 600
 // Melted chocolate may set during a gap, unless that's known to be short.
 fn Progress.may_have_set(self, recipe: Recipe, reading: Reading) -> Bool {
   is_short = @latest is some(latest) and 0 < reading.at - latest <= max_cooling_pause
-  @is_after_gap(recipe, reading) and not is_short
+  reading.is_stuck or (@is_after_gap(recipe, reading) and not is_short)
 }
 
 // The cold time that a reading adds.
@@ -122,8 +124,9 @@ pub fn Progress.after(self, recipe: Recipe, reading: Reading) -> Progress {
   spec is_new = not (@latest is some(at) and reading.at <= at)
   spec has_jumped_ahead = @latest is some(at) and reading.at - at > recipe.max_gap_seconds
   spec has_jumped_back = reading.known is some(at) and at - reading.at > recipe.max_gap_seconds
-  spec has_gap = has_jumped_ahead or (not is_new and has_jumped_back)
-  spec is_short_pause = is_new and @latest is some(at) and reading.at - at <= 600
+  spec has_gap = reading.is_stuck or has_jumped_ahead or (not is_new and has_jumped_back)
+  spec is_short_pause =
+    is_new and not reading.is_stuck and @latest is some(at) and reading.at - at <= 600
   spec is_bad_gap = has_gap and (@segment is :rewarm or (@segment is :cool and not is_short_pause))
   spec is_overshoot = @segment is :rewarm and reading.celsius > recipe.limit
   spec is_working = @temper is :in_temper and is_new
@@ -199,8 +202,14 @@ pub fn Progress.after(self, recipe: Recipe, reading: Reading) -> Progress {
       or (result.segment is :melt and result.temper is :lost_overshoot | :lost_gap)
   }
 
-  // One that's in the band, and in order on its own connection, does no harm however late it is.
-  claim if not is_new and is_in_band and (reading.known else 0) <= reading.at { result == self }
+  // One that's in the band, and in order on its own connection, does no harm however late it is,
+  // unless its clock has stopped.
+  claim if not is_new
+      and is_in_band
+      and (reading.known else 0) <= reading.at
+      and not reading.is_stuck {
+    result == self
+  }
 
   is_late = @is_late(reading)
   seen = if is_late {
@@ -260,7 +269,7 @@ pub proof fn the_latest_wears_most(
   later: Reading,
 ) {
   require start.is_worn_by(recipe, earlier), start.is_worn_by(recipe, later), earlier.at <= later.at
-  require earlier.celsius <= recipe.limit
+  require earlier.celsius <= recipe.limit, not earlier.is_stuck
 
   claim if start.after(recipe, later).temper is :in_temper {
     start.after(recipe, earlier).temper is :in_temper

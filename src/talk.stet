@@ -16,6 +16,7 @@ import ./unsaved { Unsaved }
 
 const max_line_size = 256
 const max_read_ahead = 8192  // This fits in the memory that the listener allows for a connection.
+const max_at_one_time = 20   // More readings in a row than this mean that the clock has stopped.
 
 pub const options: listener.Options = listener.Options {
   idle_timeout: 10m,
@@ -26,7 +27,10 @@ pub const options: listener.Options = listener.Options {
 
 // A connection remembers which batch its readings are for, and the highest time that it knows of:
 // the one that its last BATCH was told, or any higher one that it has sent since.
-type Session { batch: BatchId? = none, known: Seconds? = none }
+type Session { batch: BatchId? = none, known: Seconds? = none, streak: Streak? = none }
+
+// The time of the last reading since BATCH, and how many readings in a row have had it.
+data Streak { at: Seconds, count: Int }
 
 // Any error closes the connection. After a refused BATCH, the readings that follow would go to the
 // wrong batch, and after an unknown command, the client may be speaking another protocol.
@@ -89,6 +93,8 @@ fn Session.respond(edit self, line: [u8], recipes: Recipes) -> Text {
   claim before record(id, reading) {
     old @batch == id
       and reading.known == old @known
+      and reading.is_stuck
+        == (old @streak is some(streak) and streak.at == reading.at and streak.count >= 20)
       and protocol.parse(line) returned :read(reading.at, reading.celsius)
   }
 
@@ -100,9 +106,13 @@ fn Session.respond(edit self, line: [u8], recipes: Recipes) -> Text {
         :batch(_, _) => last open returned opened
           and @batch == opened.id
           and @known == opened.latest
+          and @streak is none
           and result == protocol.batch_reply(opened.latest)
         :read(at, _) => @batch == old @batch
           and @known == (if old @known is some(known) and known > at { known } else { at })
+          and @streak?.at == at
+          and @streak?.count
+            == (if old @streak is some(streak) and streak.at == at { streak.count + 1 } else { 1 })
           and last record returned answer
           and result == protocol.reading_reply(answer)
         :end => @batch is none and end returned _
@@ -119,12 +129,15 @@ fn Session.respond(edit self, line: [u8], recipes: Recipes) -> Text {
       opened = open(name, recipe_name, recipes)
       @batch = opened.id
       @known = opened.latest
+      @streak = none
       protocol.batch_reply(opened.latest)
     }
     :read(at, celsius) => {
       id = @batch else fail Refusal.no_batch
-      reading = Reading { at, celsius, known: @known }
+      count = if @streak is some(streak) and streak.at == at { streak.count + 1 } else { 1 }
+      reading = Reading { at, celsius, known: @known, is_stuck: count > max_at_one_time }
       @known = max(at, @known else at)
+      @streak = Streak { at, count }
       protocol.reading_reply(record(id, reading))
     }
     :end => {
