@@ -1130,6 +1130,24 @@ test "a stopped clock leaves a gap from the 21st reading on, and looking doesn't
   })
 }
 
+test "a stopped clock's gap counts even if it couldn't be saved, though reconnecting ends the run" {
+  (end, celsius) = each((50, 27), (50, 40), (85, 31), (85, 15))
+  with_server(() => {
+    hold_until_nearly("machine", end)
+    request = "READ {end - 5} {celsius}"
+    for _ in 0..19 { expect not send("machine", request).contains("lost") }
+    set_disk_fault(:full)
+    expect send("machine", request) == "ERR not-saved"
+    set_disk_fault(:ok)
+
+    expect send("viewer", "STATUS b").starts_with("OK dark melt lost-gap")
+    expect send("machine", "BATCH b dark") == "OK resumed {end - 5}"
+    next = each(request, "READ {end} 14", "READ {end} 33")
+    expect send("machine", next).starts_with("OK heat melt lost-gap")
+    expect send("machine", "READ 90 46\nREAD 105 46\nREAD 120 46").ends_with("cool lost-gap")
+  })
+}
+
 test "a stopped clock's count starts again with another time, or with BATCH" {
   with_tempered_dark(() => {
     for at in [510, 520] {

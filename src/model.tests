@@ -112,7 +112,12 @@ fn Batch.waiting(self, next: List<Sent>) -> Sent? {
   below = candidates.filter(s => s.reading.celsius < low).sorted_by(s => -s.reading.celsius)
   overshoots = above.filter(s => name == "rewarm" and s.reading.celsius > limit)
   cold_or_old = @unsaved.filter(s => @is_cold_or_old(s.reading)).sorted_by(s => -s.reading.at)
-  overshoots.last() else cold_or_old.first() else above.last() else below.last()
+  stopped = @unsaved.filter(s => s.has_stopped)
+  overshoots.last()
+    else stopped.first()
+    else cold_or_old.first()
+    else above.last()
+    else below.last()
 }
 
 fn Batch.waiting_overshoot(self) -> Sent? {
