@@ -58,13 +58,14 @@
   reading, unless the server restarts meanwhile, and it's the one that `STATUS` counts. It's the first
   of these that there is:
   1. The hottest, if it's an overshoot.
-  2. In temper, the latest that's below the floor or past the working time, and isn't late.
-  3. The hottest that's above the band, or else the coolest that's below it.
+  2. The first that's a gap because its clock had stopped. Sending it again wouldn't show that.
+  3. In temper, the latest that's below the floor or past the working time, and isn't late.
+  4. The hottest that's above the band, or else the coolest that's below it.
 
-  For 1 and 3 the next reading is a candidate too, and if it's chosen, it's saved alone. A late one
+  For 1 and 4 the next reading is a candidate too, and if it's chosen, it's saved alone. A late one
   goes by the time that its own connection knew of. An overshoot is also saved by itself, once the
   disk works. Either way, the rest count only if the machine sends them again.
-  After `OK new` there are none. The cold time of 2 runs from the last saved reading, which can be too
+  After `OK new` there are none. The cold time of 3 runs from the last saved reading, which can be too
   much if a machine moves on without sending the others again.
 - A connection is closed after 10 minutes of silence, or if a line takes over 30 seconds to arrive or
   is over 256 bytes. Its batch is kept.

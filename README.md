@@ -212,6 +212,7 @@ when their batch is ended, or `BATCH` answers `OK new`. Until then:
   name, and isn't let go until it's on disk. That it's saved in time is only tested.
 - If one is an overshoot, the batch's next reading is answered `lost-overshoot`, and `STATUS` doesn't
   call the batch in temper meanwhile.
+- If one showed a stopped clock, from cooling on, the next reading is answered with a loss.
 - If one is outside the band, the holding time starts again with the next reading.
 - If the batch was already saved as in temper, the latest one that's below the floor or too old counts
   against its working life, for the next reading and for `STATUS`, unless it has since become late.

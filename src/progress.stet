@@ -14,7 +14,7 @@ pub type Measured = Celsius where it >= -30
 pub data Reading { at: Seconds, celsius: Measured, known: Seconds?, is_stuck: Bool = false }
 
 pub fn Reading.is_copy_of(self, other: Reading) -> Bool {
-  @at == other.at and @celsius == other.celsius
+  @at == other.at and @celsius == other.celsius and @is_stuck == other.is_stuck
 }
 
 // A loss is reported until the batch is in temper again.

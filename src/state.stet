@@ -215,10 +215,12 @@ pub fn State.is_worn_by(self, id: BatchId, reading: Reading) -> Bool {
   @find(id) is some(batch) and batch.progress.is_worn_by(batch.recipe, reading)
 }
 
+fn Batch.is_overshot_by(self, reading: Reading) -> Bool {
+  @progress.segment is :rewarm and reading.celsius > @recipe.limit
+}
+
 pub fn State.is_overshot_by(self, id: BatchId, reading: Reading) -> Bool {
-  @find(id) is some(batch)
-    and batch.progress.segment is :rewarm
-    and reading.celsius > batch.recipe.limit
+  @find(id) is some(batch) and batch.is_overshot_by(reading)
 }
 
 // Records a reading only if it's an overshoot, and returns whether it was.
@@ -243,18 +245,21 @@ pub fn State.record_overshoot(edit self, id: BatchId, reading: Reading) -> Bool 
 
 // Returns the one unsaved reading that counts against the batch, if any does.
 fn Batch.stray(self, unsaved: Extremes?, wearing: Reading?) -> Reading? {
-  spec is_over_limit = unsaved is some(extremes) and extremes.hottest.celsius > @recipe.limit
+  spec is_overshoot = @progress.segment is :rewarm
+    and unsaved is some(extremes)
+    and extremes.hottest.celsius > @recipe.limit
   spec is_worn = wearing is some(reading) and @progress.is_worn_by(@recipe, reading)
+  spec is_stuck = wearing is some(reading) and reading.is_stuck and @progress.is_late(reading)
   spec band = progress.target_of(@recipe, @progress.segment)
-  claim result == if is_worn and not is_over_limit { wearing } else { unsaved?.outside(band) }
+  claim result
+    == if (is_worn or is_stuck) and not is_overshoot { wearing } else { unsaved?.outside(band) }
 
   outside = unsaved?.outside(@recipe.target(@progress.segment))
-  if outside is some(reading) and reading.celsius > @recipe.limit { return outside }
-  if wearing is some(reading) and @progress.is_worn_by(@recipe, reading) {
-    wearing
-  } else {
-    outside
-  }
+  if outside is some(reading) and @is_overshot_by(reading) { return outside }
+
+  reading = wearing else return outside
+  has_stopped = reading.is_stuck and @progress.is_late(reading)
+  if has_stopped or @progress.is_worn_by(@recipe, reading) { wearing } else { outside }
 }
 
 // Aims don't change which unsaved readings are noted, or which one counts.
@@ -286,7 +291,9 @@ pub fn State.record_with_unsaved(
   claim if found is none { @batches.get(name) == (old @batches).get(name) }
   claim if found is some(before) {
     caught_up = if before.stray(unsaved, wearing) is some(stray)
-        and (stray.at != reading.at or stray.celsius != reading.celsius) {
+        and (stray.at != reading.at
+          or stray.celsius != reading.celsius
+          or stray.is_stuck != reading.is_stuck) {
       before.progress.after(before.recipe, stray)
     } else {
       before.progress
@@ -305,6 +312,13 @@ pub fn State.record_with_unsaved(
   claim if succeeds and found is some(before) {
     if before.progress.segment is :rewarm and unsaved.hottest.celsius > before.recipe.limit {
       result.temper is :lost_overshoot
+    }
+  }
+
+  // So does a stopped clock, which the machine can't show again once it has reconnected.
+  claim if succeeds and found is some(before) and wearing is some(stuck) and stuck.is_stuck {
+    if before.progress.segment is not :melt and before.progress.is_late(stuck) {
+      result.temper is :lost_gap | :lost_overshoot
     }
   }
 

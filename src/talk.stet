@@ -177,7 +177,8 @@ fn record(id: BatchId, reading: Reading) -> Answer {
 
   claim before saved_state.Database.change { Unsaved.note(id, reading) called }
   claim before saved_state.Database.change {
-    State.is_worn_by(_, id, reading) returned false or Unsaved.note_wearing(id, reading) called
+    (not reading.is_stuck and State.is_worn_by(_, id, reading) returned false)
+      or Unsaved.note_wearing(id, reading) called
   }
 
   // It's let go only once it's on disk, or its batch is gone.
@@ -203,7 +204,7 @@ fn record(id: BatchId, reading: Reading) -> Answer {
 
   extremes = Unsaved.note(id, reading)
   wearing = Unsaved.wearing(id)  // This comes first, or the new reading could take its place.
-  is_wearing = database.state().is_worn_by(id, reading)
+  is_wearing = reading.is_stuck or database.state().is_worn_by(id, reading)
   if is_wearing { Unsaved.note_wearing(id, reading) }
 
   answer = database.change(

@@ -37,7 +37,8 @@ pub fn Extremes.outside(self, target: Target) -> Reading? {
 
 pub type Readings {
   extremes: Map<BatchId, Extremes> = Map(),
-  // Age and cold time go by a reading's time, so the extremes can't stand for this one.
+  // Age and cold time go by a reading's time, so the extremes can't stand for this one. A
+  // stopped clock hides both, so a reading that's stuck is kept here too, ahead of any other.
   latest_wearing: Map<BatchId, Reading> = Map(),
 }
 
@@ -101,13 +102,21 @@ pub fn Readings.wearing(self, id: BatchId) -> Reading? { @latest_wearing.get(id)
 pub fn Readings.note_wearing(edit self, id: BatchId, reading: Reading) {
   spec earlier = (old self).wearing(id)
   claim @wearing(id) == reading or @wearing(id) == earlier
-  claim @wearing(id)?.at == max(reading.at, earlier?.at else 0)
+  claim if reading.is_stuck or earlier?.is_stuck == true {
+    @wearing(id)?.is_stuck == true
+  } else {
+    @wearing(id)?.at == max(reading.at, earlier?.at else 0)
+  }
+
   claim identical(@extremes, old @extremes)
   claim every other: BatchId {
     if other != id { @wearing(other) == (old self).wearing(other) }
   }
 
-  if @wearing(id) is some(kept) and kept.at >= reading.at { return }
+  if @wearing(id) is some(kept) {
+    if kept.is_stuck or (kept.at >= reading.at and not reading.is_stuck) { return }
+  }
+
   @latest_wearing[id] = reading
 }
 
