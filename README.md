@@ -48,6 +48,10 @@ warmer than the rewarming one, or unless `rewarm.high <= limit < melt.low`.
 only the action: holding time still counts anywhere in the band. The server won't start if an aim is
 below its segment's `low` or above its `high`. The samples aim at the middle of each band.
 
+**Leave the aim out for a machine that swings right through a band,** as one that's fast or that
+responds late can. With an aim it keeps being pushed from one side to the other, and may never stay
+long enough to temper. With none, it's told to hold as soon as it's in the band.
+
 `working_seconds`, `floor` and `cold_seconds` limit a batch's working life, and each may be left out.
 `cold_seconds` is then 0. The server won't start if `working_seconds` isn't above 0, `floor` is above
 `rewarm.low`, or `cold_seconds` is negative, or is above 0 with no `floor`.
@@ -243,6 +247,7 @@ code that would replace the whole table.
   life and aims through a power failure.
 - That a waiting overshoot is saved within 5 seconds of the disk working again, and at a clean stop.
 - That the sample recipes bring a simulated bowl into temper, though it switches off on `hold`.
+- That a simulated bowl that responds 20 seconds late comes into temper with no aims.
 - Connections that act on one batch at the same time.
 
 src/main.tests runs the whole server on a simulated network and disk, and compares it with the plain

@@ -1178,6 +1178,26 @@ test "a stopped clock goes by the rounded time, on one connection, even if that'
   })
 }
 
+// It moves 0.3 degrees for each heat or cool, but 20 seconds late.
+test "a bowl that lags comes into temper if its recipe has no aims" {
+  with_recipe(long_dark_json, () => {
+    expect send("A", "BATCH x dark") == "OK new"
+    var tenths = 200, moves: List<Int> = [0, 0], reply = ""
+    for at in 0..=2400 by 10 {
+      reply = send("A", "READ {at} {tenths / 10}.{tenths % 10}")
+      moves.push(match reply.words().get(1) else "" {
+        "heat" => 3
+        "cool" => -3
+        else => 0
+      })
+
+      tenths += moves.remove(0)
+    }
+
+    expect reply == "OK hold rewarm in-temper"
+  })
+}
+
 type Machine = first | second
 type BatchName = a | b
 type RecipeName = dark | milk
