@@ -1,10 +1,12 @@
 # Notes
 
 ## Open questions about the spec
-- **Should a reading that's outside the band, but within 0.1 °C of the aim, get `hold`?** We take it
-  that it shouldn't, so rule 5 still gives `heat` or `cool`. With a band of 27 to 28 and an aim of 27,
-  the ticket's "`hold` otherwise" would leave a bowl at 26.95, where no holding time counts. This
-  only affects an aim that's less than 0.1 °C from an end of its band.
+- **Should a jump of the clock count if its reading got `ERR not-saved`, and is never sent again?** We
+  take it that it counts only if it's the reading that waits, by the list below. So while cooling, a
+  machine that drops such a reading, and whose clock then comes right, escapes rule 17. A stopped
+  clock's reading always waits, since sending it again wouldn't show the gap. A restart forgets both.
+- **Should a temperature that's too far below 0 to be rounded, such as -1e38, get `ERR bad-probe`?** We
+  take it that it still gets `ERR bad-arguments`, like any number that's too large.
 
 ## Rules that must always hold
 1. My batch is never called in temper until it has been melted, cooled and rewarmed, in that order.
@@ -13,9 +15,9 @@
    have been run again, even if it comes back to target.
 4. Reconnecting never clears an overshoot, and nor does a restart of the server once it's saved, or
    once the disk has worked for 5 seconds.
-5. My machine is told to heat below the running segment's band, and to cool above it. In the band,
-   it's told to heat if it's more than 0.1 °C below the segment's aim, to cool if it's more than
-   0.1 °C above, and to hold otherwise, or if there's no aim.
+5. My machine is told to heat below the running segment's band, and to cool above it, however near
+   the aim is. In the band, it's told to heat if it's more than 0.1 °C below the segment's aim, to cool
+   if it's more than 0.1 °C above, and to hold otherwise, or if there's no aim.
 6. Time that nobody measured never counts as holding time.
 7. Going over the limit, from rewarming on, loses my batch's temper, whichever connection reports it
    and however late.
@@ -28,7 +30,8 @@
     that it couldn't save.
 12. Looking changes nothing: a `STATUS` or `LIST` that's answered `OK` alters no later reply, on any
     connection.
-13. Readings that got `ERR not-saved` show age and cold time, for rule 10, until the server restarts.
+13. If my batch was already saved as in temper, readings that got `ERR not-saved` show age and cold
+    time, for rule 10, until the server restarts.
 14. An aim changes only the action. My batch's segment, temper and times are just what they'd be
     without it.
 15. My batch keeps the aims that it began with, even if the file changes and the server restarts.
@@ -48,8 +51,7 @@
 - If one reading gives several causes of a loss, the first of overshoot, gap, cold and age is reported.
 - A reading that's sent again can be a gap like any other, even if only its reply was lost.
 - A time goes by its rounded value, so -0.0004 is taken as 0. From -0.0005 down, it's refused.
-- `ERR bad-arguments` comes before `ERR bad-probe`. It's the answer if the time is bad too, or if the
-  temperature is too large to be rounded, as -1e38 is.
+- A reading with a bad time gets `ERR bad-arguments`, even if its probe is broken too.
 - Several connections may name one batch, since a machine can reconnect before its old connection is
   known to be dead. `BATCH` doesn't cut off the others. All their readings count, so each batch needs
   a name of its own. Once one ends the batch, the others get `ERR no-batch` for a reading, and their
