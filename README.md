@@ -251,8 +251,8 @@ code that would replace the whole table.
 - Connections that act on one batch at the same time.
 
 src/main.tests runs the whole server on a simulated network and disk, and compares it with the plain
-version in src/model.tests. test/run.py runs the built server with 200 machines, 100,000 batches
-and a kill. `.ci/run` has the commands for all the proofs and tests.
+version in src/model.tests. test/run.py runs the built server with 200 machines, 100,000 batches,
+a disk that fails and a kill. `.ci/run` has the commands for all the proofs and tests.
 
 ## The code
 In src/, recipe.stet has the recipes, progress.stet the tempering rules, and history.stet the proofs

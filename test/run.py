@@ -28,7 +28,10 @@ def command(recipes, data=DATA):
 
 @contextlib.contextmanager
 def running_server(set_limits=None):
-    server = subprocess.Popen(command(RECIPES), stdout=subprocess.PIPE, preexec_fn=set_limits)
+    # It keeps Python's signals, so that a limit on file sizes fails a write and doesn't kill it.
+    server = subprocess.Popen(
+        command(RECIPES), stdout=subprocess.PIPE, preexec_fn=set_limits, restore_signals=False
+    )
     try:
         assert server.stdout.readline().startswith(b"listening on")
         yield server
@@ -232,6 +235,35 @@ async def check_busy():
         assert await served[0]("END") == "OK"
 
 
+async def check_recovered_disk(recipe_name, recipe, is_killed):
+    """Five machines overshoot while no file can be written, and none sends anything afterwards."""
+    with running_server() as server:
+        machines = [await run_machine(2 * i, recipe_name, recipe) for i in range(5)]
+        async with contextlib.AsyncExitStack() as connections:
+            asks = [await connections.enter_async_context(connection()) for _ in machines]
+            for ask, (number, _, at, _) in zip(asks, machines):
+                assert await ask(f"BATCH {batch_name(number)} {recipe_name}") == f"OK resumed {at}"
+            usual = resource.getrlimit(resource.RLIMIT_FSIZE)
+            resource.prlimit(server.pid, resource.RLIMIT_FSIZE, (0, usual[1]))
+            for ask, (_, _, at, _) in zip(asks, machines):
+                assert await ask(f"READ {at + 10} 40") == "ERR not-saved"
+
+        resource.prlimit(server.pid, resource.RLIMIT_FSIZE, usual)
+        if is_killed:
+            await asyncio.sleep(5)
+        else:
+            server.terminate()
+            assert server.wait(30) == 0
+
+    with running_server():
+        async with connection() as ask:
+            for number, _, at, _ in machines:
+                opening = f"BATCH {batch_name(number)} {recipe_name}"
+                assert await ask(opening) == f"OK resumed {at + 10}"
+                assert await ask(f"READ {at + 10} 40") == "OK heat melt lost-overshoot late"
+                assert await ask("END") == "OK"
+
+
 def check_bad_recipes():
     text = RECIPES.read_text()
     for bad_text, complaint in [
@@ -268,6 +300,9 @@ async def main():
         await check_busy()
 
     recipes = list(json.loads(RECIPES.read_text()).items())
+    for is_killed in (True, False):
+        await check_recovered_disk(*recipes[0], is_killed)
+
     with running_server():
         for recipe in recipes:
             await check_default_gap(*recipe)
