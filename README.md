@@ -211,12 +211,13 @@ of cooling has been saved, since it isn't yet an overshoot.
 **Readings that couldn't be saved**
 
 These are kept in memory, so **a restart forgets any that are still unsaved**. They're also forgotten
-when their batch is ended, or `BATCH` answers `OK new`. Until then:
+when their batch is ended, `BATCH` answers `OK new`, or an overshoot is saved in their place. Until
+then:
 - Only an overshoot is saved with no request. It goes to its own batch, never to a later one of that
   name, and isn't let go until it's on disk. That it's saved in time is only tested.
 - If one is an overshoot, the batch's next reading is answered `lost-overshoot`, and `STATUS` doesn't
   call the batch in temper meanwhile.
-- If one showed a stopped clock, from cooling on, the next reading is answered with a loss.
+- If a late one showed a stopped clock, from cooling on, the next reading is answered with a loss.
 - If one is outside the band, the holding time starts again with the next reading.
 - If the batch was already saved as in temper, the latest one that's below the floor or too old counts
   against its working life, for the next reading and for `STATUS`, unless it has since become late.
@@ -233,6 +234,8 @@ code that would replace the whole table.
 
 ## What's only tested
 - Reading the recipes and the requests, and the default gap. Recipes are checked as they're read.
+- That a broken probe gets `ERR bad-probe`. No rule can be given its number, since a reading's type
+  starts at -30 °C.
 - That a new batch is given its recipe, and so its aims, just as the file has them.
 - Rounding a reading's numbers, which is compared with exact division.
 - The holding time in `STATUS`, which of its values are `-`, and the names that `LIST` gives.
