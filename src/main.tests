@@ -4,11 +4,11 @@ import server/scenarios {
   close, kill, power_loss, send_sigterm, set_disk_fault, start, wait, write_bytes, write_file,
 }
 import ./model
-import ./samples { dark_json, long_dark_json, with_aim, with_fields }
+import ./fixtures { short_json, long_json, with_aim, with_fields }
 
 with scenarios
 
-fn with_server(scenario: fn()) { with_recipe(dark_json, scenario) }
+fn with_server(scenario: fn()) { with_recipe(short_json, scenario) }
 
 fn with_recipe(recipe_json: Str, scenario: fn()) {
   with_recipes("\{\"dark\": {recipe_json}, \"milk\": {recipe_json}}", scenario)
@@ -29,7 +29,7 @@ fn send(connection: Str, request: Str) -> Text {
   write_bytes(connection, "{request}\n", 10s).bytes().utf8_lossy().trim_end()
 }
 
-// Starts batch b and runs it through the sample recipe. Its last reading is at 80.
+// Starts batch b and runs it through the short recipe. Its last reading is at 80.
 fn temper(connection: Str) {
   expect send(connection, "BATCH b dark") == "OK new"
   for (request, reply) in [
@@ -465,7 +465,7 @@ fn rewarm(from: Int, word: Str) {
 }
 
 fn with_tempered_batch(scenario: fn()) {
-  with_recipe(long_dark_json, () => {
+  with_recipe(long_json, () => {
     temper_slowly("dark")
     scenario()
   })
@@ -515,7 +515,7 @@ test "a reading that was held up restarts the holding time just if it's outside 
     (46, "OK hold melt not-yet late", "OK cool cool not-yet"),
     (44, "OK heat melt not-yet late", "OK hold melt not-yet"),
   )
-  with_recipe(long_dark_json, () => {
+  with_recipe(long_json, () => {
     expect send("A", "BATCH x dark") == "OK new"
     send_range("A", 0, 200, "46", "OK hold melt not-yet")
     expect send("B", "BATCH x dark") == "OK resumed 200"
@@ -588,7 +588,7 @@ test "the band and the limit go by the rounded temperature" {
 }
 
 test "lateness, and the time that BATCH gives, go by the rounded time" {
-  with_recipe(long_dark_json, () => {
+  with_recipe(long_json, () => {
     expect send("A", "BATCH x dark") == "OK new"
     expect send("A", "READ 1800000000.1234567 22") == "OK heat melt not-yet"
     expect send("B", "BATCH x dark") == "OK resumed 1800000000.123"
@@ -600,12 +600,12 @@ test "lateness, and the time that BATCH gives, go by the rounded time" {
 
 // The long recipe as `plain`, and as `strict` with only a floor, beside this `bar`.
 fn recipes_with_bar(bar: Str) -> Text {
-  strict = with_fields(long_dark_json, `"floor": 29`)
-  "\{\"bar\": {bar}, \"strict\": {strict}, \"plain\": {long_dark_json}}"
+  strict = with_fields(long_json, `"floor": 29`)
+  "\{\"bar\": {bar}, \"strict\": {strict}, \"plain\": {long_json}}"
 }
 
 fn with_working_lives(scenario: fn()) {
-  bar = with_fields(long_dark_json, `"working_seconds": 120, "floor": 29, "cold_seconds": 20`)
+  bar = with_fields(long_json, `"working_seconds": 120, "floor": 29, "cold_seconds": 20`)
   with_recipes(recipes_with_bar(bar), scenario)
 }
 
@@ -653,7 +653,7 @@ test "a working life outlasts a restart and an edit to the file, and late readin
   with_tempered_bar(() => {
     expect send("A", "READ 512.5 28") == "OK heat rewarm in-temper"
     power_loss()
-    write_file("recipes.json", recipes_with_bar(long_dark_json))
+    write_file("recipes.json", recipes_with_bar(long_json))
     start([])
 
     expect send("B", "BATCH x bar") == "OK resumed 512.5"
@@ -849,10 +849,10 @@ test "LIST gives 20 names at a time, in byte order" {
 
 // The long recipe as `aimed`, with an aim in each segment, and as `part`, with one for rewarming.
 fn recipes_with_aims(melt_aim: Str) -> Text {
-  var aimed = with_aim(long_dark_json, "melt", melt_aim)
+  var aimed = with_aim(long_json, "melt", melt_aim)
   aimed = with_aim(aimed, "cool", "27.5")
   aimed = with_aim(aimed, "rewarm", "31.5")
-  part = with_aim(long_dark_json, "rewarm", "31.7")
+  part = with_aim(long_json, "rewarm", "31.7")
   "\{\"aimed\": {aimed}, \"part\": {part}}"
 }
 
@@ -918,8 +918,7 @@ test "a batch keeps its aims through a restart and an edit to the file" {
 // Runs the dark recipe of recipes.json. Connection A has melted batch x, and its last reading is
 // at 300.
 fn with_melted_dark(scenario: fn()) {
-  var dark =
-    with_fields(long_dark_json, `"working_seconds": 14400, "floor": 29, "cold_seconds": 300`)
+  var dark = with_fields(long_json, `"working_seconds": 14400, "floor": 29, "cold_seconds": 300`)
   dark = with_aim(dark, "melt", "47.5")
   dark = with_aim(dark, "cool", "27.5")
   dark = with_aim(dark, "rewarm", "31.5")
@@ -1180,7 +1179,7 @@ test "a stopped clock goes by the rounded time, on one connection, even if that'
 
 // It moves 0.3 degrees for each heat or cool, but 20 seconds late.
 test "a bowl that lags comes into temper if its recipe has no aims" {
-  with_recipe(long_dark_json, () => {
+  with_recipe(long_json, () => {
     expect send("A", "BATCH x dark") == "OK new"
     var tenths = 200, moves: List<Int> = [0, 0], reply = ""
     for at in 0..=2400 by 10 {
@@ -1352,7 +1351,7 @@ test "the server agrees with a plain model" (segments_run: SegmentCount, steps: 
 const short_life = model.Life { working: 45, floor: 29, cold: 10 }
 
 fn short_life_json() -> Text {
-  with_fields(dark_json, `"working_seconds": 45, "floor": 29, "cold_seconds": 10`)
+  with_fields(short_json, `"working_seconds": 45, "floor": 29, "cold_seconds": 10`)
 }
 
 fn with_short_life(scenario: fn()) { with_recipe(short_life_json(), scenario) }

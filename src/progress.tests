@@ -1,23 +1,9 @@
-import ./samples { dark, parse_seconds }
-
-// The sample recipe holds 45 to 50 for 30 s, 27 to 28 for 20 s and 31 to 32 for 10 s. Its limit
+// The short recipe holds 45 to 50 for 30 s, 27 to 28 for 20 s and 31 to 32 for 10 s. Its limit
 // is 33, and its readings may be 15 s apart.
-const melted = "0:46 10:46 20:46 30:46"
-const cooled = "{melted} 40:27.5 50:27.5 60:27.5"
-const tempered = "{cooled} 70:31.5 80:31.5"
+import ./fixtures { cooled, melted, progress_after, short_recipe, tempered }
 
-// Returns the segment and the temper after one connection's readings, written as "seconds:degrees".
-fn outcome(readings: Str, recipe: Recipe = dark()) -> Text {
-  var progress = Progress.new()
-  for word in readings.words() {
-    (at, celsius) = word.cut(':')
-    progress = progress.after(recipe, Reading {
-      at: parse_seconds(at) else panic("bad time in {word}"),
-      celsius: Celsius.read(celsius else "") else panic("bad temperature in {word}"),
-      known: progress.latest,
-    })
-  }
-
+fn outcome(readings: Str, recipe: Recipe = short_recipe()) -> Text {
+  progress = progress_after(readings, recipe)
   "{progress.segment.name} {progress.temper.word}"
 }
 
@@ -74,7 +60,7 @@ test "a gap starts the holding time again" {
 test "while cooling, a jump of over 600 seconds is a loss only if the recipe calls it a gap" {
   expect outcome("{melted} 40:27 9000:27") == "melt lost-gap"
 
-  patient = Recipe { ..dark(), max_gap_seconds: 1000 }
+  patient = Recipe { ..short_recipe(), max_gap_seconds: 1000 }
   expect outcome("{melted} 40:27 1040:27", patient) == "rewarm not-yet"
   expect outcome("{melted} 40:27 1040.001:27", patient) == "melt lost-gap"
 }
@@ -106,7 +92,7 @@ test "a clock that jumps back leaves a gap" {
 }
 
 fn short_lived() -> Recipe {
-  Recipe { ..dark(), working_seconds: 30, floor: 29, cold_seconds: 10 }
+  Recipe { ..short_recipe(), working_seconds: 30, floor: 29, cold_seconds: 10 }
 }
 
 test "age and cold time start from 0 when the batch is next in temper" {
@@ -136,12 +122,12 @@ test "the longest times that there are don't overflow" {
 }
 
 test "the machine is steered toward the band" {
-  expect action_toward(dark().cool, 26.9999) == :heat
-  expect action_toward(dark().cool, each(27, 28)) == :hold
-  expect action_toward(dark().cool, 28.0001) == :cool
+  expect action_toward(short_recipe().cool, 26.9999) == :heat
+  expect action_toward(short_recipe().cool, each(27, 28)) == :hold
+  expect action_toward(short_recipe().cool, 28.0001) == :cool
 }
 
-fn cooling_to(aim: Celsius) -> Target { Target { ..dark().cool, aim } }
+fn cooling_to(aim: Celsius) -> Target { Target { ..short_recipe().cool, aim } }
 
 test "a machine holds only within a tenth of a degree of the aim" {
   expect action_toward(cooling_to(27.5), each(20, 27, 27.3999)) == :heat
