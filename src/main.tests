@@ -4,52 +4,31 @@ import server/scenarios {
   close, kill, power_loss, send_sigterm, set_disk_fault, start, wait, write_bytes, write_file,
 }
 import ./model
-import ./fixtures { short_json, long_json, with_aim, with_fields }
+import ./fixtures { long_json, short_json, with_aim }
+import ./scenes/recipes { TestRecipe, recipes_file }
+import ./scenes/steps {
+  follow_recipe, run_batch, send, send_range, status_of, with_recipes, with_server,
+}
 
 with scenarios
 
-fn with_server(scenario: fn()) { with_recipe(short_json, scenario) }
-
-fn with_recipe(recipe_json: Str, scenario: fn()) {
-  with_recipes("\{\"dark\": {recipe_json}, \"milk\": {recipe_json}}", scenario)
-}
-
-fn with_recipes(recipes: Str, scenario: fn()) {
-  scenarios.run(
-    main,
-    settings: ["--listen", "127.0.0.1:8090", "--recipes", "recipes.json"],
-    files: [("recipes.json", recipes.bytes)],
-    scenario,
-  )
-}
-
-// Sends a request on the named connection, which stays open. Returns the reply, which is empty if
-// there wasn't one.
-fn send(connection: Str, request: Str) -> Text {
-  write_bytes(connection, "{request}\n", 10s).bytes().utf8_lossy().trim_end()
-}
-
-// Starts batch b and runs it through the short recipe. Its last reading is at 80.
-fn temper(connection: Str) {
-  expect send(connection, "BATCH b dark") == "OK new"
-  for (request, reply) in [
-    ("READ 0 22", "OK heat melt not-yet"),
-    ("READ 5 46", "OK hold melt not-yet"),
-    ("READ 20 47", "OK hold melt not-yet"),
-    ("READ 35 46", "OK cool cool not-yet"),
-    ("READ 40 27.5", "OK hold cool not-yet"),
-    ("READ 50 27.5", "OK hold cool not-yet"),
-    ("READ 60 27.5", "OK heat rewarm not-yet"),
-    ("READ 70 31.5", "OK hold rewarm not-yet"),
-    ("READ 80 31.5", "OK hold rewarm in-temper"),
-  ] {
-    expect send(connection, request) == reply
-  }
-}
-
 test "a machine is guided into temper, and kept there" {
   with_server(() => {
-    temper("machine")
+    expect send("machine", "BATCH b short") == "OK new"
+    for (request, reply) in [
+      ("READ 0 22", "OK heat melt not-yet"),
+      ("READ 5 46", "OK hold melt not-yet"),
+      ("READ 20 47", "OK hold melt not-yet"),
+      ("READ 35 46", "OK cool cool not-yet"),
+      ("READ 40 27.5", "OK hold cool not-yet"),
+      ("READ 50 27.5", "OK hold cool not-yet"),
+      ("READ 60 27.5", "OK heat rewarm not-yet"),
+      ("READ 70 31.5", "OK hold rewarm not-yet"),
+      ("READ 80 31.5", "OK hold rewarm in-temper"),
+    ] {
+      expect send("machine", request) == reply
+    }
+
     expect send("machine", "READ 90 33") == "OK cool rewarm in-temper"
     expect send("machine", "READ 90 33") == "OK cool rewarm in-temper late"
     expect send("machine", "READ 100 30") == "OK heat rewarm in-temper"
@@ -59,7 +38,7 @@ test "a machine is guided into temper, and kept there" {
 
 test "reconnecting never clears an overshoot, however the server ended meanwhile" {
   with_server(() => {
-    temper("before")
+    run_batch("before", "b", :short)
     expect send("before", "READ 85.5 33.5") == "OK heat melt lost-overshoot"
     close("before")
 
@@ -69,27 +48,27 @@ test "reconnecting never clears an overshoot, however the server ended meanwhile
     if ending == "power loss" { power_loss() }
     if ending != "none" { start([]) }
 
-    expect send("after", "BATCH b dark") == "OK resumed 85.5"
+    expect send("after", "BATCH b short") == "OK resumed 85.5"
     expect send("after", "READ 90 31.5") == "OK heat melt lost-overshoot"
   })
 }
 
 test "an overshoot counts even if the machine hangs up before the answer" {
   with_server(() => {
-    temper("before")
+    run_batch("before", "b", :short)
     set_disk_fault(:slow(1s))
     expect write_bytes("before", "READ 82 32\nREAD 84 33\nREAD 86 34\n", 10ms).bytes().is_empty()
     close("before")
     wait(10s)
 
-    expect send("after", "BATCH b dark") == "OK resumed 86"
+    expect send("after", "BATCH b short") == "OK resumed 86"
     expect send("after", "READ 90 31.5") == "OK heat melt lost-overshoot"
   })
 }
 
 test "an overshoot counts even if the answer before it can't be sent" {
   with_server(() => {
-    temper("before")
+    run_batch("before", "b", :short)
     set_disk_fault(:slow(1s))
     for request in ["READ 82 32", "READ 84 33", "READ 86 34"] {
       expect write_bytes("before", "{request}\n", 10ms).bytes().is_empty()
@@ -98,14 +77,14 @@ test "an overshoot counts even if the answer before it can't be sent" {
     close("before")
     wait(10s)
 
-    _ = send("after", "BATCH b dark")
+    _ = send("after", "BATCH b short")
     expect send("after", "READ 90 31.5") == "OK heat melt lost-overshoot"
   })
 }
 
 test "an overshoot counts even if the machine has stopped reading, and no reply is skipped" {
   with_server(() => {
-    temper("deaf")
+    run_batch("deaf", "b", :short)
     set_disk_fault(:slow(1s))
 
     // Its replies are more than the network holds.
@@ -117,24 +96,24 @@ test "an overshoot counts even if the machine has stopped reading, and no reply 
     reply = write_bytes("deaf", "", 10s)
     expect "OK hold rewarm in-temper late\n".repeat(2499).bytes.starts_with(reply.bytes())
     expect reply.is_closed()
-    expect send("after", "BATCH b dark") == "OK resumed 86"
+    expect send("after", "BATCH b short") == "OK resumed 86"
     expect send("after", "READ 90 31.5") == "OK heat melt lost-overshoot"
   })
 }
 
 test "a quick reconnection keeps the temper, and another batch's heat doesn't touch it" {
   with_server(() => {
-    temper("before")
-    expect send("before", "BATCH other dark\nREAD 85 60") == "OK new\nOK cool melt not-yet"
+    run_batch("before", "b", :short)
+    expect send("before", "BATCH other short\nREAD 85 60") == "OK new\nOK cool melt not-yet"
     close("before")
-    expect send("after", "BATCH b dark\nREAD 90 31.5") == "OK resumed 80\nOK hold rewarm in-temper"
+    expect send("after", "BATCH b short\nREAD 90 31.5") == "OK resumed 80\nOK hold rewarm in-temper"
   })
 }
 
 test "an overshoot on the old connection counts, whichever connection is served first" {
   with_server(() => {
-    temper("old")
-    expect send("new", "BATCH b dark") == "OK resumed 80"
+    run_batch("old", "b", :short)
+    expect send("new", "BATCH b short") == "OK resumed 80"
     simulate(only: [], () => {
       _ = tasks.all(() => send("old", "READ 85 34"), () => send("new", "READ 90 31.5"))
     })
@@ -145,13 +124,13 @@ test "an overshoot on the old connection counts, whichever connection is served 
 
 test "an overshoot that couldn't be saved still counts, and only once" {
   with_server(() => {
-    temper("before")
+    run_batch("before", "b", :short)
     set_disk_fault(:full)
     expect send("before", "READ 85 34") == "ERR not-saved"
-    expect send("during", "BATCH b dark\nREAD 88 32") == "OK resumed 80\nERR not-saved"
+    expect send("during", "BATCH b short\nREAD 88 32") == "OK resumed 80\nERR not-saved"
 
     set_disk_fault(:ok)
-    expect send("after", "BATCH b dark") == "OK resumed 80"
+    expect send("after", "BATCH b short") == "OK resumed 80"
     expect send("after", "READ 90 31.5") == "OK heat melt lost-overshoot"
     expect send("after", "READ 100 46\nREAD 115 46\nREAD 130 46").ends_with("cool lost-overshoot")
   })
@@ -159,12 +138,12 @@ test "an overshoot that couldn't be saved still counts, and only once" {
 
 test "a reading below the band starts the holding time again, even if it couldn't be saved" {
   with_server(() => {
-    expect send("before", "BATCH b dark\nREAD 5 46\nREAD 20 46").ends_with("OK hold melt not-yet")
+    expect send("before", "BATCH b short\nREAD 5 46\nREAD 20 46").ends_with("OK hold melt not-yet")
     set_disk_fault(:full)
     expect send("before", "READ 25 40") == "ERR not-saved"
 
     set_disk_fault(:ok)
-    expect send("after", "BATCH b dark") == "OK resumed 20"
+    expect send("after", "BATCH b short") == "OK resumed 20"
     expect send("after", "READ 35 46") == "OK hold melt not-yet"
     expect send("after", "READ 50 46\nREAD 65 46") == "OK hold melt not-yet\nOK cool cool not-yet"
   })
@@ -173,67 +152,67 @@ test "a reading below the band starts the holding time again, even if it couldn'
 // This runs many times, with a crash, a power loss, a full disk or a failed sync at each step.
 test "whatever fails, an overshoot is kept once it's answered, or sent again" {
   with_server(() => {
-    temper("before")
+    run_batch("before", "b", :short)
     reply = simulate(() => send("before", "READ 85 34"))
 
-    expect send("after", "BATCH b dark").starts_with("OK resumed")
+    expect send("after", "BATCH b short").starts_with("OK resumed")
     if reply != "OK heat melt lost-overshoot" {
       expect send("after", "READ 85 34").starts_with("OK heat melt lost-overshoot")
     }
 
     power_loss()
     start([])
-    expect send("last", "BATCH b dark") == "OK resumed 85"
+    expect send("last", "BATCH b short") == "OK resumed 85"
     expect send("last", "READ 90 31.5") == "OK heat melt lost-overshoot"
   })
 }
 
 test "END frees a name, and the next batch inherits nothing" {
   with_server(() => {
-    temper("first")
-    expect send("second", "BATCH b dark") == "OK resumed 80"
+    run_batch("first", "b", :short)
+    expect send("second", "BATCH b short") == "OK resumed 80"
     expect send("first", "END\nEND") == "OK\nERR no-batch"
     expect send("second", "READ 90 60") == "ERR no-batch"
-    expect send("third", "BATCH b milk\nREAD 0 31.5") == "OK new\nOK heat melt not-yet"
+    expect send("third", "BATCH b long\nREAD 0 31.5") == "OK new\nOK heat melt not-yet"
   })
 }
 
 // Leaves the connection "stale" open on a batch b that overshot, and has since been ended.
 fn leave_stale_connection() {
-  temper("stale")
+  run_batch("stale", "b", :short)
   expect send("stale", "READ 85 34") == "OK heat melt lost-overshoot"
-  expect send("ender", "BATCH b dark\nEND") == "OK resumed 85\nOK"
+  expect send("ender", "BATCH b short\nEND") == "OK resumed 85\nOK"
 }
 
 test "a batch that overshot isn't called in temper because a later one of its name is" {
   with_server(() => {
     leave_stale_connection()
-    temper("machine")
+    run_batch("machine", "b", :short)
     expect send("stale", "READ 90 31.5") == "ERR no-batch"
-    expect send("machine", "BATCH b dark") == "OK resumed 80"
+    expect send("machine", "BATCH b short") == "OK resumed 80"
   })
 }
 
 test "an END that's held up on an old connection doesn't clear the next batch's overshoot" {
   with_server(() => {
     leave_stale_connection()
-    temper("machine")
+    run_batch("machine", "b", :short)
     expect send("machine", "READ 86 34") == "OK heat melt lost-overshoot"
     expect send("stale", "END") == "OK"
-    expect send("after", "BATCH b dark\nREAD 90 31.5")
+    expect send("after", "BATCH b short\nREAD 90 31.5")
       == "OK resumed 86\nOK heat melt lost-overshoot"
   })
 }
 
 // Starts batch b anew. A reading from the last batch of that name would make this one's late.
 fn expect_fresh_batch(connection: Str) {
-  expect send(connection, "BATCH b dark\nREAD 0 22") == "OK new\nOK heat melt not-yet"
+  expect send(connection, "BATCH b short\nREAD 0 22") == "OK new\nOK heat melt not-yet"
 }
 
 // Leaves batch b with an overshoot that the server has seen, but couldn't save. It will try again
 // within a second, so a test checks that it's still told `OK resumed 80`.
 fn leave_unsaved_overshoot() {
-  temper("overheated")
+  run_batch("overheated", "b", :short)
   set_disk_fault(:full)
   expect send("overheated", "READ 85 34") == "ERR not-saved"
   set_disk_fault(:ok)
@@ -242,7 +221,7 @@ fn leave_unsaved_overshoot() {
 test "END forgets a reading that couldn't be saved" {
   with_server(() => {
     leave_unsaved_overshoot()
-    expect send("machine", "BATCH b dark\nEND") == "OK resumed 80\nOK"
+    expect send("machine", "BATCH b short\nEND") == "OK resumed 80\nOK"
     expect_fresh_batch("machine")
   })
 }
@@ -251,9 +230,9 @@ test "an END that couldn't be saved leaves an unsaved overshoot with its batch" 
   with_server(() => {
     leave_unsaved_overshoot()
     set_disk_fault(:full)
-    expect send("ender", "BATCH b dark\nEND") == "OK resumed 80\nERR not-saved"
+    expect send("ender", "BATCH b short\nEND") == "OK resumed 80\nERR not-saved"
     set_disk_fault(:ok)
-    expect send("machine", "BATCH b dark\nREAD 90 31.5")
+    expect send("machine", "BATCH b short\nREAD 90 31.5")
       == "OK resumed 80\nOK heat melt lost-overshoot"
   })
 }
@@ -261,10 +240,10 @@ test "an END that couldn't be saved leaves an unsaved overshoot with its batch" 
 test "whatever fails during END, a batch that starts anew inherits no reading" {
   with_server(() => {
     leave_unsaved_overshoot()
-    expect send("ender", "BATCH b dark") == "OK resumed 80"
+    expect send("ender", "BATCH b short") == "OK resumed 80"
     ended = simulate(() => send("ender", "END"))
 
-    reply = send("machine", "BATCH b dark")
+    reply = send("machine", "BATCH b short")
     if reply == "OK new" {
       expect send("machine", "READ 0 22") == "OK heat melt not-yet"
     } else {
@@ -277,9 +256,9 @@ test "whatever fails during END, a batch that starts anew inherits no reading" {
 test "a batch that starts while END is being saved inherits no reading" {
   with_server(() => {
     leave_unsaved_overshoot()
-    expect send("ender", "BATCH b dark") == "OK resumed 80"
+    expect send("ender", "BATCH b short") == "OK resumed 80"
     (ended, started) = simulate(only: [], () => {
-      tasks.all(() => send("ender", "END"), () => send("machine", "BATCH b dark\nREAD 0 22"))
+      tasks.all(() => send("ender", "END"), () => send("machine", "BATCH b short\nREAD 0 22"))
     })
 
     expect ended == "OK"
@@ -289,10 +268,10 @@ test "a batch that starts while END is being saved inherits no reading" {
 
 test "a reading for a batch that has ended isn't kept for the next one, even if the disk is down" {
   with_server(() => {
-    temper("stale")
-    expect send("ender", "BATCH b dark\nEND") == "OK resumed 80\nOK"
+    run_batch("stale", "b", :short)
+    expect send("ender", "BATCH b short\nEND") == "OK resumed 80\nOK"
     set_disk_fault(:error)
-    expect send("other", "BATCH other dark") == "ERR not-saved"
+    expect send("other", "BATCH other short") == "ERR not-saved"
     expect send("stale", "READ 85 34") == "ERR not-saved"
 
     set_disk_fault(:ok)
@@ -307,17 +286,17 @@ test "a connection to a batch that has ended can't add or drop the next one's un
     leave_unsaved_overshoot()
     (request, reply) = each(("READ 90 60", "ERR no-batch"), ("END", "OK"))
     expect send("stale", request) == reply
-    expect send("machine", "BATCH b dark\nREAD 86 31.5")
+    expect send("machine", "BATCH b short\nREAD 86 31.5")
       == "OK resumed 80\nOK heat melt lost-overshoot"
   })
 }
 
 test "a reading that races with END and BATCH never reaches the next batch" {
   with_server(() => {
-    temper("stale")
-    expect send("machine", "BATCH b dark") == "OK resumed 80"
+    run_batch("stale", "b", :short)
+    expect send("machine", "BATCH b short") == "OK resumed 80"
     (_, started) = simulate(only: [], () => {
-      tasks.all(() => send("stale", "READ 85 34"), () => send("machine", "END\nBATCH b dark"))
+      tasks.all(() => send("stale", "READ 85 34"), () => send("machine", "END\nBATCH b short"))
     })
 
     expect started == "OK\nOK new"
@@ -327,10 +306,10 @@ test "a reading that races with END and BATCH never reaches the next batch" {
 
 test "END ends only the batch that the connection named last" {
   with_server(() => {
-    temper("machine")
-    expect send("machine", "BATCH a dark\nREAD 1 20") == "OK new\nOK heat melt not-yet"
-    expect send("machine", "BATCH c dark\nREAD 2 20") == "OK new\nOK heat melt not-yet"
-    expect send("machine", "BATCH bb dark\nREAD 3 20\nEND") == "OK new\nOK heat melt not-yet\nOK"
+    run_batch("machine", "b", :short)
+    expect send("machine", "BATCH a short\nREAD 1 20") == "OK new\nOK heat melt not-yet"
+    expect send("machine", "BATCH c short\nREAD 2 20") == "OK new\nOK heat melt not-yet"
+    expect send("machine", "BATCH bb short\nREAD 3 20\nEND") == "OK new\nOK heat melt not-yet\nOK"
 
     for (name, reply) in [
       ("a", "resumed 1"),
@@ -338,7 +317,7 @@ test "END ends only the batch that the connection named last" {
       ("bb", "new"),
       ("c", "resumed 2"),
     ] {
-      expect send("machine", "BATCH {name} dark") == "OK {reply}"
+      expect send("machine", "BATCH {name} short") == "OK {reply}"
     }
   })
 }
@@ -346,25 +325,25 @@ test "END ends only the batch that the connection named last" {
 test "a reading needs a batch, and doesn't go to the last one after a refused BATCH" {
   with_server(() => {
     expect send("stranger", "READ 0 20") == "ERR no-batch"
-    expect send("machine", "BATCH b dark\nBATCH c ruby\nREAD 0 20") == "OK new\nERR unknown-recipe"
-    expect send("again", "BATCH b dark") == "OK new"
+    expect send("machine", "BATCH b short\nBATCH c ruby\nREAD 0 20") == "OK new\nERR unknown-recipe"
+    expect send("again", "BATCH b short") == "OK new"
   })
 }
 
 test "a batch is still tied to its recipe after a power failure" {
   with_server(() => {
-    expect send("before", "BATCH b dark") == "OK new"
+    expect send("before", "BATCH b short") == "OK new"
     power_loss()
     start([])
-    expect send("after", "BATCH b milk") == "ERR wrong-recipe"
-    expect send("again", "BATCH b dark") == "OK new"
+    expect send("after", "BATCH b long") == "ERR wrong-recipe"
+    expect send("again", "BATCH b short") == "OK new"
   })
 }
 
 test "a batch needs a recipe from the file" {
   with_server(() => {
     expect send("stranger", "BATCH b ruby") == "ERR unknown-recipe"
-    expect send("machine", "BATCH b dark") == "OK new"
+    expect send("machine", "BATCH b short") == "OK new"
   })
 }
 
@@ -372,7 +351,7 @@ test "when two machines start one batch with different recipes, one is refused" 
   with_server(() => {
     replies = simulate(
       only: [],
-      () => tasks.map(["dark", "milk"], recipe => send(recipe, "BATCH b {recipe}")),
+      () => tasks.map(["short", "long"], recipe => send(recipe, "BATCH b {recipe}")),
     )
     expect replies.sorted() == ["ERR wrong-recipe", "OK new"]
   })
@@ -385,18 +364,18 @@ test "a line that isn't a valid request, or is too long, closes the connection" 
       ("READ 0", "bad-arguments"),
       ("x".repeat(300), "too-long"),
     ] {
-      reply = write_bytes(refusal, "{line}\nBATCH b dark\n", 1s)
+      reply = write_bytes(refusal, "{line}\nBATCH b short\n", 1s)
       expect reply.bytes() == "ERR {refusal}\n"
       expect reply.is_closed()
     }
 
-    expect send("machine", "BATCH b milk") == "OK new"
+    expect send("machine", "BATCH b long") == "OK new"
   })
 }
 
 test "a line may have 256 bytes, and no more" {
   with_server(() => {
-    expect send("machine", "BATCH b dark".pad_end(256)) == "OK new"
+    expect send("machine", "BATCH b short".pad_end(256)) == "OK new"
     expect send("machine", "READ 0 22".pad_end(257)) == "ERR too-long"
   })
 }
@@ -409,26 +388,26 @@ fn is_closed_within(connection: Str, time: Duration) -> Bool {
 
 test "a connection is closed after 10 minutes of silence, and its batch is kept" {
   with_server(() => {
-    temper("quiet")
+    run_batch("quiet", "b", :short)
     expect not is_closed_within("quiet", 9m + 59s)
     expect is_closed_within("quiet", 2s)
-    expect send("after", "BATCH b dark\nREAD 90 31.5") == "OK resumed 80\nOK hold rewarm in-temper"
+    expect send("after", "BATCH b short\nREAD 90 31.5") == "OK resumed 80\nOK hold rewarm in-temper"
   })
 }
 
 test "a line has 30 seconds to arrive, however it trickles in, and half of one doesn't count" {
   with_server(() => {
-    temper("slow")
+    run_batch("slow", "b", :short)
     expect not write_bytes("slow", "READ 85", 20s).is_closed()
     expect not write_bytes("slow", " 3", 9s).is_closed()
     expect is_closed_within("slow", 2s)
-    expect send("after", "BATCH b dark") == "OK resumed 80"
+    expect send("after", "BATCH b short") == "OK resumed 80"
   })
 }
 
 test "the time that a line spends waiting for its turn doesn't count against its 30 seconds" {
   with_server(() => {
-    temper("machine")
+    run_batch("machine", "b", :short)
     set_disk_fault(:slow(1s))
     backlog = "READ 79 31.5\nREAD 80 31.5\n".repeat(20)
     expect write_bytes("machine", "{backlog}READ 90", 10ms).bytes().is_empty()
@@ -438,42 +417,10 @@ test "the time that a line spends waiting for its turn doesn't count against its
   })
 }
 
-// Sends a reading every 10 seconds from `first` to `last`. Each has to get the same reply.
-fn send_range(connection: Str, first: Int, last: Int, celsius: Str, reply: Str) {
-  for at in first..=last by 10 { expect send(connection, "READ {at} {celsius}") == reply }
-}
-
-// Connection A takes batch x through a recipe with the long holding times. Its last reading is
-// at 500.
-fn temper_slowly(recipe: Str) {
-  expect send("A", "BATCH x {recipe}") == "OK new"
-  melt_and_cool()
-  rewarm(440, "not-yet")
-}
-
-fn melt_and_cool() {
-  send_range("A", 0, 290, "46", "OK hold melt not-yet")
-  expect send("A", "READ 300 46") == "OK cool cool not-yet"
-  send_range("A", 310, 420, "27.5", "OK hold cool not-yet")
-  expect send("A", "READ 430 27.5") == "OK heat rewarm not-yet"
-}
-
-// The batch has to be reported as `word` until the hold is over.
-fn rewarm(from: Int, word: Str) {
-  send_range("A", from, from + 50, "31.5", "OK hold rewarm {word}")
-  expect send("A", "READ {from + 60} 31.5") == "OK hold rewarm in-temper"
-}
-
-fn with_tempered_batch(scenario: fn()) {
-  with_recipe(long_json, () => {
-    temper_slowly("dark")
-    scenario()
-  })
-}
-
 test "a copy that was held up on the old connection isn't a gap, but a jump back on the new is" {
-  with_tempered_batch(() => {
-    expect send("B", "BATCH x dark") == "OK resumed 500"
+  with_server(() => {
+    run_batch("A", "x", :long)
+    expect send("B", "BATCH x long") == "OK resumed 500"
     send_range("B", 510, 570, "31.5", "OK hold rewarm in-temper")
     expect send("A", "READ 510 31.5") == "OK hold rewarm in-temper late"
     expect send("B", "READ 580 31.5") == "OK hold rewarm in-temper"
@@ -482,8 +429,9 @@ test "a copy that was held up on the old connection isn't a gap, but a jump back
 }
 
 test "copies that follow the old connection's backlog aren't a gap" {
-  with_tempered_batch(() => {
-    expect send("B", "BATCH x dark") == "OK resumed 500"
+  with_server(() => {
+    run_batch("A", "x", :long)
+    expect send("B", "BATCH x long") == "OK resumed 500"
     send_range("A", 510, 570, "31.5", "OK hold rewarm in-temper")
     send_range("B", 510, 570, "31.5", "OK hold rewarm in-temper late")
     expect send("B", "READ 600 31.5") == "OK hold rewarm in-temper"
@@ -492,8 +440,9 @@ test "copies that follow the old connection's backlog aren't a gap" {
 }
 
 test "an overshoot that was held up on the old connection counts, however late" {
-  with_tempered_batch(() => {
-    expect send("B", "BATCH x dark") == "OK resumed 500"
+  with_server(() => {
+    run_batch("A", "x", :long)
+    expect send("B", "BATCH x long") == "OK resumed 500"
     send_range("B", 510, 570, "31.5", "OK hold rewarm in-temper")
     expect send("A", "READ 505 34") == "OK heat melt lost-overshoot late"
     expect send("B", "READ 580 31.5") == "OK heat melt lost-overshoot"
@@ -501,10 +450,11 @@ test "an overshoot that was held up on the old connection counts, however late" 
 }
 
 test "a clock that jumps back from the time that BATCH gave leaves a gap" {
-  with_tempered_batch(() => {
+  with_server(() => {
+    run_batch("A", "x", :long)
     kill()
     start([])
-    expect send("B", "BATCH x dark") == "OK resumed 500"
+    expect send("B", "BATCH x long") == "OK resumed 500"
     expect send("B", "READ 470 31.5") == "OK hold rewarm in-temper late"
     expect send("B", "READ 469.999 31.5") == "OK heat melt lost-gap late"
   })
@@ -515,10 +465,10 @@ test "a reading that was held up restarts the holding time just if it's outside 
     (46, "OK hold melt not-yet late", "OK cool cool not-yet"),
     (44, "OK heat melt not-yet late", "OK hold melt not-yet"),
   )
-  with_recipe(long_json, () => {
-    expect send("A", "BATCH x dark") == "OK new"
+  with_server(() => {
+    expect send("A", "BATCH x long") == "OK new"
     send_range("A", 0, 200, "46", "OK hold melt not-yet")
-    expect send("B", "BATCH x dark") == "OK resumed 200"
+    expect send("B", "BATCH x long") == "OK resumed 200"
     send_range("B", 210, 290, "46", "OK hold melt not-yet")
     expect send("A", "READ 210 {celsius}") == late_reply
     expect send("B", "READ 300 46") == next_reply
@@ -527,9 +477,9 @@ test "a reading that was held up restarts the holding time just if it's outside 
 
 test "after OK new a connection knows of no time until it sends one, whatever it knew before" {
   with_server(() => {
-    expect send("behind", "BATCH a dark\nREAD 900 22") == "OK new\nOK heat melt not-yet"
-    expect send("behind", "BATCH b dark") == "OK new"
-    temper("ahead")
+    expect send("behind", "BATCH a short\nREAD 900 22") == "OK new\nOK heat melt not-yet"
+    expect send("behind", "BATCH b short") == "OK new"
+    run_batch("ahead", "b", :short)
     expect send("behind", "READ 20 31.5") == "OK hold rewarm in-temper late"
     expect send("behind", "READ 5 31.5") == "OK hold rewarm in-temper late"
     expect send("behind", "READ 4.999 31.5") == "OK heat melt lost-gap late"
@@ -537,18 +487,20 @@ test "after OK new a connection knows of no time until it sends one, whatever it
 }
 
 test "a connection that names its batch again knows of the time that it's told" {
-  with_tempered_batch(() => {
-    expect send("B", "BATCH x dark") == "OK resumed 500"
+  with_server(() => {
+    run_batch("A", "x", :long)
+    expect send("B", "BATCH x long") == "OK resumed 500"
     send_range("B", 510, 570, "31.5", "OK hold rewarm in-temper")
-    expect send("A", "BATCH x dark\nREAD 510 31.5") == "OK resumed 570\nOK heat melt lost-gap late"
+    expect send("A", "BATCH x long\nREAD 510 31.5") == "OK resumed 570\nOK heat melt lost-gap late"
   })
 }
 
 test "an unsaved reading goes by what its own connection knew, and not the one that saves it" {
   (failing, saving, reply) =
     each(("A", "B", "OK hold rewarm in-temper"), ("B", "A", "OK heat melt lost-gap"))
-  with_tempered_batch(() => {
-    expect send("B", "BATCH x dark") == "OK resumed 500"
+  with_server(() => {
+    run_batch("A", "x", :long)
+    expect send("B", "BATCH x long") == "OK resumed 500"
     send_range("B", 510, 570, "31.5", "OK hold rewarm in-temper")
     set_disk_fault(:full)
     expect send(failing, "READ 510 30") == "ERR not-saved"
@@ -559,27 +511,30 @@ test "an unsaved reading goes by what its own connection knew, and not the one t
 
 test "two connections that send the same backlog at once keep the temper" {
   with_server(() => {
-    temper("old")
-    expect send("new", "BATCH b dark") == "OK resumed 80"
+    run_batch("old", "b", :short)
+    expect send("new", "BATCH b short") == "OK resumed 80"
     backlog = [90, 100, 110, 120].map(steady_reading).join("\n")
     simulate(only: [], () => {
       _ = tasks.all(() => send("old", backlog), () => send("new", backlog))
     })
 
-    expect send("last", "BATCH b dark\nREAD 130 31.5") == "OK resumed 120\nOK hold rewarm in-temper"
+    expect send("last", "BATCH b short\nREAD 130 31.5")
+      == "OK resumed 120\nOK hold rewarm in-temper"
   })
 }
 
 test "an overshoot with many decimals counts" {
-  with_tempered_batch(() => {
+  with_server(() => {
+    run_batch("A", "x", :long)
     expect send("A", "READ 510 33.300000000000004") == "OK heat melt lost-overshoot"
-    expect send("B", "BATCH x dark") == "OK resumed 510"
+    expect send("B", "BATCH x long") == "OK resumed 510"
     expect send("B", "READ 520 31.5") == "OK heat melt lost-overshoot"
   })
 }
 
 test "the band and the limit go by the rounded temperature" {
-  with_tempered_batch(() => {
+  with_server(() => {
+    run_batch("A", "x", :long)
     expect send("A", "READ 510 30.99995") == "OK hold rewarm in-temper"
     expect send("A", "READ 520 30.999949") == "OK heat rewarm in-temper"
     expect send("A", "READ 530 33.00004999") == "OK cool rewarm in-temper"
@@ -588,78 +543,67 @@ test "the band and the limit go by the rounded temperature" {
 }
 
 test "lateness, and the time that BATCH gives, go by the rounded time" {
-  with_recipe(long_json, () => {
-    expect send("A", "BATCH x dark") == "OK new"
+  with_server(() => {
+    expect send("A", "BATCH x long") == "OK new"
     expect send("A", "READ 1800000000.1234567 22") == "OK heat melt not-yet"
-    expect send("B", "BATCH x dark") == "OK resumed 1800000000.123"
+    expect send("B", "BATCH x long") == "OK resumed 1800000000.123"
     expect send("B", "READ 1800000000.1234 22") == "OK heat melt not-yet late"
     expect send("B", "READ 1800000000.1235 22") == "OK heat melt not-yet"
     expect send("B", "READ 1800000001 22.00001x") == "ERR bad-arguments"
   })
 }
 
-// The long recipe as `plain`, and as `strict` with only a floor, beside this `bar`.
-fn recipes_with_bar(bar: Str) -> Text {
-  strict = with_fields(long_json, `"floor": 29`)
-  "\{\"bar\": {bar}, \"strict\": {strict}, \"plain\": {long_json}}"
-}
-
-fn with_working_lives(scenario: fn()) {
-  bar = with_fields(long_json, `"working_seconds": 120, "floor": 29, "cold_seconds": 20`)
-  with_recipes(recipes_with_bar(bar), scenario)
-}
-
-fn with_tempered_bar(scenario: fn()) {
-  with_working_lives(() => {
-    temper_slowly("bar")
-    scenario()
-  })
-}
-
-// Asks about batch x, on a connection that has sent no BATCH.
-fn look() -> Text { send("viewer", "STATUS x") }
-
 test "a batch that's too old is lost until all three segments are run again" {
-  with_tempered_bar(() => {
-    expect look() == "OK bar rewarm in-temper at=500 celsius=31.5 hold=0 work=120 cold=20 lost=-"
+  with_server(() => {
+    run_batch("A", "x", :bar)
+    expect status_of("x")
+      == "OK bar rewarm in-temper at=500 celsius=31.5 hold=0 work=120 cold=20 lost=-"
     expect send("A", "READ 510 30") == "OK heat rewarm in-temper"
     send_range("A", 520, 620, "31.5", "OK hold rewarm in-temper")
-    expect look() == "OK bar rewarm in-temper at=620 celsius=31.5 hold=0 work=0 cold=20 lost=-"
+    expect status_of("x")
+      == "OK bar rewarm in-temper at=620 celsius=31.5 hold=0 work=0 cold=20 lost=-"
     expect send("A", "READ 620.001 31.5") == "OK heat melt lost-age"
 
     send_range("A", 630, 920, "46", "OK hold melt lost-age")
     expect send("A", "READ 930 46") == "OK cool cool lost-age"
     send_range("A", 940, 980, "27.5", "OK hold cool lost-age")
-    expect look() == "OK bar cool lost-age at=980 celsius=27.5 hold=80 work=- cold=- lost=620.001"
+    expect status_of("x")
+      == "OK bar cool lost-age at=980 celsius=27.5 hold=80 work=- cold=- lost=620.001"
     send_range("A", 990, 1050, "27.5", "OK hold cool lost-age")
     expect send("A", "READ 1060 27.5") == "OK heat rewarm lost-age"
-    rewarm(1070, "lost-age")
-    expect look() == "OK bar rewarm in-temper at=1130 celsius=31.5 hold=0 work=120 cold=20 lost=-"
+    send_range("A", 1070, 1120, "31.5", "OK hold rewarm lost-age")
+    expect send("A", "READ 1130 31.5") == "OK hold rewarm in-temper"
+    expect status_of("x")
+      == "OK bar rewarm in-temper at=1130 celsius=31.5 hold=0 work=120 cold=20 lost=-"
   })
 }
 
 test "cold time builds up below the floor, and warming up gives none back" {
-  with_tempered_bar(() => {
+  with_server(() => {
+    run_batch("A", "x", :bar)
     expect send("A", "READ 510 29") == "OK heat rewarm in-temper"
     expect send("A", "READ 520 28.9") == "OK heat rewarm in-temper"
     expect send("A", "READ 530 31.5") == "OK hold rewarm in-temper"
     expect send("A", "READ 540 28") == "OK heat rewarm in-temper"
-    expect look() == "OK bar rewarm in-temper at=540 celsius=28 hold=0 work=80 cold=0 lost=-"
+    expect status_of("x")
+      == "OK bar rewarm in-temper at=540 celsius=28 hold=0 work=80 cold=0 lost=-"
     expect send("A", "READ 540.001 28.9999") == "OK heat melt lost-cold"
   })
 }
 
 test "a working life outlasts a restart and an edit to the file, and late readings use none of it" {
-  with_tempered_bar(() => {
+  with_server(() => {
+    run_batch("A", "x", :bar)
     expect send("A", "READ 512.5 28") == "OK heat rewarm in-temper"
     power_loss()
-    write_file("recipes.json", recipes_with_bar(long_json))
+    write_file("recipes.json", recipes_file([("bar", long_json)]))
     start([])
 
     expect send("B", "BATCH x bar") == "OK resumed 512.5"
     expect send("B", "READ 512.5 28") == "OK heat rewarm in-temper late"
     expect send("B", "READ 505 20") == "OK heat rewarm in-temper late"
-    expect look() == "OK bar rewarm in-temper at=512.5 celsius=28 hold=0 work=107.5 cold=7.5 lost=-"
+    expect status_of("x")
+      == "OK bar rewarm in-temper at=512.5 celsius=28 hold=0 work=107.5 cold=7.5 lost=-"
     expect send("B", "READ 521 28") == "OK heat melt lost-cold"
   })
 }
@@ -671,30 +615,34 @@ test "a loss is reported as the first of overshoot, gap, cold and age" {
     ("READ 631 28", "lost-gap"),
     ("READ 631 34", "lost-overshoot"),
   )
-  with_tempered_bar(() => {
+  with_server(() => {
+    run_batch("A", "x", :bar)
     send_range("A", 510, 600, "31.5", "OK hold rewarm in-temper")
     expect send("A", request) == "OK heat melt {word}"
   })
 }
 
 test "a floor by itself allows no cold time, but applies only in temper" {
-  with_working_lives(() => {
+  with_server(() => {
     expect send("A", "BATCH x strict") == "OK new"
-    expect look() == "OK strict melt not-yet at=- celsius=- hold=300 work=- cold=- lost=-"
-    melt_and_cool()
+    expect status_of("x") == "OK strict melt not-yet at=- celsius=- hold=300 work=- cold=- lost=-"
+    follow_recipe("A", :strict, until: 430)
     expect send("A", "READ 440 28") == "OK heat rewarm not-yet"
-    rewarm(450, "not-yet")
-    expect look() == "OK strict rewarm in-temper at=510 celsius=31.5 hold=0 work=- cold=0 lost=-"
+    send_range("A", 450, 500, "31.5", "OK hold rewarm not-yet")
+    expect send("A", "READ 510 31.5") == "OK hold rewarm in-temper"
+    expect status_of("x")
+      == "OK strict rewarm in-temper at=510 celsius=31.5 hold=0 work=- cold=0 lost=-"
     expect send("A", "READ 511 28.9") == "OK heat melt lost-cold"
   })
 }
 
 test "a late overshoot gives the loss its time, but isn't the latest reading, even after a restart" {
-  with_tempered_bar(() => {
+  with_server(() => {
+    run_batch("A", "x", :bar)
     send_range("A", 510, 600, "31.5", "OK hold rewarm in-temper")
     expect send("A", "READ 595 34") == "OK heat melt lost-overshoot late"
     lost = "OK bar melt lost-overshoot at=600 celsius=31.5 hold=300 work=- cold=- lost=595"
-    expect look() == lost
+    expect status_of("x") == lost
 
     power_loss()
     start([])
@@ -703,12 +651,12 @@ test "a late overshoot gives the loss its time, but isn't the latest reading, ev
 }
 
 test "a plain recipe has no working life, and looking keeps a connection's batch and time" {
-  with_working_lives(() => {
+  with_server(() => {
     expect send("A", "BATCH y bar") == "OK new"
-    temper_slowly("plain")
+    run_batch("A", "x", :long)
     send_range("A", 510, 1000, "18", "OK heat rewarm in-temper")
     expect send("A", "STATUS x")
-      == "OK plain rewarm in-temper at=1000 celsius=18 hold=0 work=- cold=- lost=-"
+      == "OK long rewarm in-temper at=1000 celsius=18 hold=0 work=- cold=- lost=-"
     expect send("A", "STATUS y")
       == "OK bar melt not-yet at=- celsius=- hold=300 work=- cold=- lost=-"
     expect send("A", "READ 969 31.5") == "OK heat melt lost-gap late"
@@ -717,24 +665,26 @@ test "a plain recipe has no working life, and looking keeps a connection's batch
 }
 
 test "STATUS counts an overshoot that couldn't be saved, and neither saves it nor drops it" {
-  with_tempered_bar(() => {
+  with_server(() => {
+    run_batch("A", "x", :bar)
     lost = "OK bar melt lost-overshoot at=510 celsius=34 hold=300 work=- cold=- lost=510"
     set_disk_fault(:full)
     expect send("A", "READ 510 34") == "ERR not-saved"
     set_disk_fault(:ok)
-    expect look() == lost
-    expect look() == lost
+    expect status_of("x") == lost
+    expect status_of("x") == lost
     expect send("B", "BATCH x bar") == "OK resumed 500"
     expect send("B", "READ 520 31.5") == "OK heat melt lost-overshoot"
   })
 }
 
 test "STATUS shows an overshoot from when it arrives, while the disk is slow or failing" {
-  with_tempered_bar(() => {
+  with_server(() => {
+    run_batch("A", "x", :bar)
     set_disk_fault(each(:slow(1s), :full, :error))
     _ = write_bytes("A", "READ 510 34\n", 10ms)
     for _ in 0..20 {
-      expect look()
+      expect status_of("x")
         == "OK bar melt lost-overshoot at=510 celsius=34 hold=300 work=- cold=- lost=510"
       expect send("viewer", "LIST") == "OK x"
     }
@@ -752,84 +702,86 @@ fn fail_to_save(reading: Str) {
 test "no warmer or cooler reading hides an unsaved one that's too cold or too old" {
   (celsius, word) = each(("28", "lost-cold"), ("31.5", "lost-age"))
   other = each("610 32.5", "610 20", "595 20")
-  with_tempered_bar(() => {
+  with_server(() => {
+    run_batch("A", "x", :bar)
     send_range("A", 510, 600, "31.5", "OK hold rewarm in-temper")
     lost = "OK bar melt {word} at=625 celsius={celsius} hold=300 work=- cold=- lost=625"
     fail_to_save("625 {celsius}")
-    expect look() == lost
+    expect status_of("x") == lost
     fail_to_save(other)
-    expect look() == lost
+    expect status_of("x") == lost
     expect send("A", "READ {other}").starts_with("OK heat melt {word}")
-    expect look().ends_with("lost=625")
+    expect status_of("x").ends_with("lost=625")
   })
 }
 
 test "of several unsaved readings that are cold or too old, the latest is the one that waits" {
-  with_tempered_bar(() => {
+  with_server(() => {
+    run_batch("A", "x", :bar)
     send_range("A", 510, 600, "31.5", "OK hold rewarm in-temper")
     fail_to_save("610 20")
     fail_to_save("625 28")
-    expect look() == "OK bar melt lost-cold at=625 celsius=28 hold=300 work=- cold=- lost=625"
+    expect status_of("x")
+      == "OK bar melt lost-cold at=625 celsius=28 hold=300 work=- cold=- lost=625"
     fail_to_save("626 32.5")
-    expect look() == "OK bar melt lost-age at=626 celsius=32.5 hold=300 work=- cold=- lost=626"
+    expect status_of("x")
+      == "OK bar melt lost-age at=626 celsius=32.5 hold=300 work=- cold=- lost=626"
     expect send("A", "READ 627 19") == "OK heat melt lost-age"
   })
 }
 
 test "unsaved cold time counts once, whether or not the reading is sent again" {
-  with_tempered_bar(() => {
+  with_server(() => {
+    run_batch("A", "x", :bar)
     expect send("B", "BATCH x bar") == "OK resumed 500"
     expect send("A", "READ 505 31.5") == "OK hold rewarm in-temper"
     fail_to_save("510 -0.5")
-    expect look() == "OK bar rewarm in-temper at=510 celsius=-0.5 hold=0 work=110 cold=15 lost=-"
+    expect status_of("x")
+      == "OK bar rewarm in-temper at=510 celsius=-0.5 hold=0 work=110 cold=15 lost=-"
 
     if each(true, false) {
       expect send("B", "READ 510 -0.5") == "OK heat rewarm in-temper"
     }
 
     expect send("B", "READ 520 32.5") == "OK cool rewarm in-temper"
-    expect look() == "OK bar rewarm in-temper at=520 celsius=32.5 hold=0 work=100 cold=15 lost=-"
+    expect status_of("x")
+      == "OK bar rewarm in-temper at=520 celsius=32.5 hold=0 work=100 cold=15 lost=-"
   })
 }
 
 test "an unsaved overshoot comes before unsaved cold, which isn't kept for the next run" {
-  with_tempered_bar(() => {
+  with_server(() => {
+    run_batch("A", "x", :bar)
     fail_to_save("500 34")
     fail_to_save("9000 20")
-    expect look()
+    expect status_of("x")
       == "OK bar melt lost-overshoot at=500 celsius=31.5 hold=300 work=- cold=- lost=500"
 
     expect send("A", "READ 505 31.5") == "OK heat melt lost-overshoot"
-    send_range("A", 510, 800, "46", "OK hold melt lost-overshoot")
-    expect send("A", "READ 810 46") == "OK cool cool lost-overshoot"
-    send_range("A", 820, 930, "27.5", "OK hold cool lost-overshoot")
-    expect send("A", "READ 940 27.5") == "OK heat rewarm lost-overshoot"
-    rewarm(950, "lost-overshoot")
-    expect look() == "OK bar rewarm in-temper at=1010 celsius=31.5 hold=0 work=120 cold=20 lost=-"
+    follow_recipe("A", :bar, from: 510, word: "lost-overshoot")
+    expect status_of("x")
+      == "OK bar rewarm in-temper at=1010 celsius=31.5 hold=0 work=120 cold=20 lost=-"
   })
 }
 
 test "cold time counts once when two connections send it at the same time, while a third looks" {
-  with_short_life(() => {
-    temper("old")
-    expect send("new", "BATCH b dark") == "OK resumed 80"
+  with_server(() => {
+    run_batch("old", "b", :short_life)
+    expect send("new", "BATCH b short_life") == "OK resumed 80"
     backlog = "READ 85 28\nREAD 90 33\nREAD 95 27"
     simulate(only: [], () => {
-      (_, _, status) = tasks.all(
-        () => send("old", backlog),
-        () => send("new", backlog),
-        () => send("viewer", "STATUS b"),
-      )
-      expect status.starts_with("OK dark rewarm in-temper")
+      (_, _, status) =
+        tasks.all(() => send("old", backlog), () => send("new", backlog), () => status_of("b"))
+      expect status.starts_with("OK short_life rewarm in-temper")
     })
 
-    expect send("viewer", "STATUS b")
-      == "OK dark rewarm in-temper at=95 celsius=27 hold=0 work=30 cold=0 lost=-"
+    expect status_of("b")
+      == "OK short_life rewarm in-temper at=95 celsius=27 hold=0 work=30 cold=0 lost=-"
   })
 }
 
 test "LIST gives 20 names at a time, in byte order" {
-  with_working_lives(() => {
+  with_server(() => {
     expect send("viewer", "LIST") == "OK"
     for number in 1..=21 {
       expect send("A", "BATCH b{number.zero_pad(2)} bar") == "OK new"
@@ -848,34 +800,30 @@ test "LIST gives 20 names at a time, in byte order" {
 }
 
 // The long recipe as `aimed`, with an aim in each segment, and as `part`, with one for rewarming.
-fn recipes_with_aims(melt_aim: Str) -> Text {
+fn recipes_with_aims(melt_aim: Str) -> List<(Text, Text)> {
   var aimed = with_aim(long_json, "melt", melt_aim)
   aimed = with_aim(aimed, "cool", "27.5")
   aimed = with_aim(aimed, "rewarm", "31.5")
   part = with_aim(long_json, "rewarm", "31.7")
-  "\{\"aimed\": {aimed}, \"part\": {part}}"
-}
-
-fn with_aimed_batch(recipe: Str, scenario: fn()) {
-  with_recipes(recipes_with_aims("47"), () => {
-    expect send("A", "BATCH x {recipe}") == "OK new"
-    scenario()
-  })
+  [("aimed", aimed), ("part", part)]
 }
 
 test "a machine is steered toward the aim by its rounded reading, and the whole band still counts" {
-  with_aimed_batch("aimed", () => {
+  with_recipes(recipes_with_aims("47"), () => {
+    expect send("A", "BATCH x aimed") == "OK new"
     expect send("A", "READ 0 22") == "OK heat melt not-yet"
     expect send("A", "READ 10 46.8999") == "OK heat melt not-yet"
     expect send("A", "READ 20 46.9") == "OK hold melt not-yet"
     expect send("A", "READ 30 47.10004") == "OK hold melt not-yet"
     expect send("A", "READ 40 47.1001") == "OK cool melt not-yet"
-    expect look() == "OK aimed melt not-yet at=40 celsius=47.1001 hold=270 work=- cold=- lost=-"
+    expect status_of("x")
+      == "OK aimed melt not-yet at=40 celsius=47.1001 hold=270 work=- cold=- lost=-"
   })
 }
 
 test "the aim is that of the segment that's running after the reading, even in temper or if late" {
-  with_aimed_batch("aimed", () => {
+  with_recipes(recipes_with_aims("47"), () => {
+    expect send("A", "BATCH x aimed") == "OK new"
     send_range("A", 0, 290, "46", "OK heat melt not-yet")
     expect send("A", "READ 300 47") == "OK cool cool not-yet"
     send_range("A", 310, 420, "27.9", "OK cool cool not-yet")
@@ -891,7 +839,8 @@ test "the aim is that of the segment that's running after the reading, even in t
 }
 
 test "a segment with no aim is steered toward its band, beside one that has an aim" {
-  with_aimed_batch("part", () => {
+  with_recipes(recipes_with_aims("47"), () => {
+    expect send("A", "BATCH x part") == "OK new"
     send_range("A", 0, 290, "45", "OK hold melt not-yet")
     expect send("A", "READ 300 45") == "OK cool cool not-yet"
     send_range("A", 310, 420, "28", "OK hold cool not-yet")
@@ -902,10 +851,11 @@ test "a segment with no aim is steered toward its band, beside one that has an a
 }
 
 test "a batch keeps its aims through a restart and an edit to the file" {
-  with_aimed_batch("aimed", () => {
+  with_recipes(recipes_with_aims("47"), () => {
+    expect send("A", "BATCH x aimed") == "OK new"
     expect send("A", "READ 0 47") == "OK hold melt not-yet"
     if each(true, false) { send_sigterm() } else { power_loss() }
-    write_file("recipes.json", recipes_with_aims("49"))
+    write_file("recipes.json", recipes_file(recipes_with_aims("49")))
     start([])
 
     expect send("B", "BATCH x aimed") == "OK resumed 0"
@@ -915,36 +865,12 @@ test "a batch keeps its aims through a restart and an edit to the file" {
   })
 }
 
-// Runs the dark recipe of recipes.json. Connection A has melted batch x, and its last reading is
-// at 300.
-fn with_melted_dark(scenario: fn()) {
-  var dark = with_fields(long_json, `"working_seconds": 14400, "floor": 29, "cold_seconds": 300`)
-  dark = with_aim(dark, "melt", "47.5")
-  dark = with_aim(dark, "cool", "27.5")
-  dark = with_aim(dark, "rewarm", "31.5")
-  with_recipe(dark, () => {
-    expect send("A", "BATCH x dark") == "OK new"
-    send_range("A", 0, 290, "47.5", "OK hold melt not-yet")
-    expect send("A", "READ 300 47.5") == "OK cool cool not-yet"
-    scenario()
-  })
-}
-
-// The same, but the batch has gone on into temper, and its last reading is at 500.
-fn with_tempered_dark(scenario: fn()) {
-  with_melted_dark(() => {
-    send_range("A", 310, 420, "27.5", "OK hold cool not-yet")
-    expect send("A", "READ 430 27.5") == "OK heat rewarm not-yet"
-    rewarm(440, "not-yet")
-    scenario()
-  })
-}
-
 const just_tempered =
   "OK dark rewarm in-temper at=500 celsius=31.5 hold=0 work=14400 cold=300 lost=-"
 
 test "a broken probe is refused, and the time that it was broken is a gap" {
-  with_tempered_dark(() => {
+  with_server(() => {
+    run_batch("A", "x", :dark)
     reply = write_bytes("A", "READ 510 -127\n", 10s)
     expect reply.bytes() == "ERR bad-probe\n"
     expect reply.is_closed()
@@ -956,7 +882,8 @@ test "a broken probe is refused, and the time that it was broken is a gap" {
 }
 
 test "a probe is broken if its rounded reading is below -30, but never for a high one" {
-  with_tempered_dark(() => {
+  with_server(() => {
+    run_batch("A", "x", :dark)
     expect send("A", "READ 510 -30.00004") == "OK heat rewarm in-temper"
     expect send("A", "READ 520 -30.00005") == "ERR bad-probe"
 
@@ -969,46 +896,54 @@ test "a probe is broken if its rounded reading is below -30, but never for a hig
 }
 
 test "a broken probe is refused with no batch open, and doesn't wait for a disk that's full" {
-  with_tempered_dark(() => {
+  with_server(() => {
+    run_batch("A", "x", :dark)
     expect send("stranger", "READ 510 -127") == "ERR bad-probe"
     set_disk_fault(:full, optional: true)
     expect send("A", "READ 510 -127") == "ERR bad-probe"
-    expect look() == just_tempered
+    expect status_of("x") == just_tempered
   })
 }
 
 test "chocolate that was left overnight while cooling has to be melted again" {
-  with_melted_dark(() => {
+  with_server(() => {
+    run_batch("A", "x", :dark, until: 300)
     expect send("B", "BATCH x dark") == "OK resumed 300"
     expect send("B", "READ 86400 18") == "OK heat melt lost-gap"
-    expect look() == "OK dark melt lost-gap at=86400 celsius=18 hold=300 work=- cold=- lost=86400"
+    expect status_of("x")
+      == "OK dark melt lost-gap at=86400 celsius=18 hold=300 work=- cold=- lost=86400"
     send_range("B", 86410, 86530, "27.5", "OK heat melt lost-gap")
     send_range("B", 86540, 86600, "31.5", "OK heat melt lost-gap")
   })
 }
 
 test "while cooling, a jump of 600 seconds starts the hold again, and a longer one is a loss" {
-  with_melted_dark(() => {
+  with_server(() => {
+    run_batch("A", "x", :dark, until: 300)
     send_range("A", 310, 400, "27.5", "OK hold cool not-yet")
     expect send("A", "READ 1000 27.5") == "OK hold cool not-yet"
-    expect look() == "OK dark cool not-yet at=1000 celsius=27.5 hold=120 work=- cold=- lost=-"
+    expect status_of("x")
+      == "OK dark cool not-yet at=1000 celsius=27.5 hold=120 work=- cold=- lost=-"
     expect send("A", "READ 1600.001 47.5") == "OK hold melt lost-gap"
-    expect look()
+    expect status_of("x")
       == "OK dark melt lost-gap at=1600.001 celsius=47.5 hold=300 work=- cold=- lost=1600.001"
   })
 }
 
 test "while cooling, a clock that jumps back is a loss" {
-  with_melted_dark(() => {
+  with_server(() => {
+    run_batch("A", "x", :dark, until: 300)
     expect send("B", "BATCH x dark") == "OK resumed 300"
     expect send("B", "READ 270 47.5") == "OK cool cool not-yet late"
     expect send("B", "READ 0 18") == "OK heat melt lost-gap late"
-    expect look() == "OK dark melt lost-gap at=300 celsius=47.5 hold=300 work=- cold=- lost=0"
+    expect status_of("x")
+      == "OK dark melt lost-gap at=300 celsius=47.5 hold=300 work=- cold=- lost=0"
   })
 }
 
 test "an overshoot is saved once the disk recovers, so that a restart doesn't clear it" {
-  with_tempered_dark(() => {
+  with_server(() => {
+    run_batch("A", "x", :dark)
     set_disk_fault(each(:full, :error))
     expect send("A", "READ 510 40") == "ERR not-saved"
     set_disk_fault(:ok)
@@ -1020,7 +955,8 @@ test "an overshoot is saved once the disk recovers, so that a restart doesn't cl
     }
 
     start([])
-    expect look() == "OK dark melt lost-overshoot at=510 celsius=40 hold=300 work=- cold=- lost=510"
+    expect status_of("x")
+      == "OK dark melt lost-overshoot at=510 celsius=40 hold=300 work=- cold=- lost=510"
     expect send("B", "BATCH x dark") == "OK resumed 510"
     expect send("B", "READ 510 40") == "OK heat melt lost-overshoot late"
   })
@@ -1029,26 +965,26 @@ test "an overshoot is saved once the disk recovers, so that a restart doesn't cl
 test "an overshoot that's saved by itself never reaches a later batch of the same name" {
   with_server(() => {
     leave_unsaved_overshoot()
-    expect send("machine", "BATCH b dark") == "OK resumed 80"
+    expect send("machine", "BATCH b short") == "OK resumed 80"
     set_disk_fault(:slow(2s))  // The server tries to save it while END is being saved.
     simulate(only: [], () => {
       expect send("machine", "END") == "OK"
       set_disk_fault(:ok)
-      temper("machine")
+      run_batch("machine", "b", :short)
       wait(5s)
     })
 
-    expect send("machine", "BATCH b dark\nREAD 90 31.5")
+    expect send("machine", "BATCH b short\nREAD 90 31.5")
       == "OK resumed 80\nOK hold rewarm in-temper"
   })
 }
 
 test "an overshoot isn't taken for its own copy, however long it waits behind other saves" {
   with_server(() => {
-    temper("machine")
+    run_batch("machine", "b", :short)
     set_disk_fault(:slow(2s))
     (_, reply) = simulate(only: [], () => {
-      tasks.all(() => send("other", "BATCH a dark"), () => send("machine", "READ 85 34"))
+      tasks.all(() => send("other", "BATCH a short"), () => send("machine", "READ 85 34"))
     })
 
     expect reply == "OK heat melt lost-overshoot"
@@ -1057,19 +993,20 @@ test "an overshoot isn't taken for its own copy, however long it waits behind ot
 
 test "a clean stop saves an overshoot, however recently a sync failed" {
   with_server(() => {
-    temper("machine")
+    run_batch("machine", "b", :short)
     set_disk_fault(:error)
     _ = write_bytes("machine", "READ 85 34\n", 20ms)
     wait(Duration.from_ms(each(0..120) * 10))
     set_disk_fault(:ok)
     send_sigterm()
     start([])
-    expect send("viewer", "STATUS b").starts_with("OK dark melt lost-overshoot")
+    expect status_of("b").starts_with("OK short melt lost-overshoot")
   })
 }
 
 test "an overshoot is saved soon after a long outage, and its batch's other readings aren't" {
-  with_tempered_dark(() => {
+  with_server(() => {
+    run_batch("A", "x", :dark)
     for connection in ["B", "C"] { expect send(connection, "BATCH x dark") == "OK resumed 500" }
     set_disk_fault(each(:full, :error))
     expect send("A", "READ 505 20") == "ERR not-saved"
@@ -1079,7 +1016,8 @@ test "an overshoot is saved soon after a long outage, and its batch's other read
     set_disk_fault(:ok)
     wait(5s)
 
-    expect look() == "OK dark melt lost-overshoot at=510 celsius=40 hold=300 work=- cold=- lost=510"
+    expect status_of("x")
+      == "OK dark melt lost-overshoot at=510 celsius=40 hold=300 work=- cold=- lost=510"
     expect send("A", "BATCH x dark") == "OK resumed 510"
     expect send("A", "READ 515 47.5") == "OK hold melt lost-overshoot"
   })
@@ -1088,7 +1026,7 @@ test "an overshoot is saved soon after a long outage, and its batch's other read
 test "a slow disk saves many batches' overshoots together" {
   with_server(() => {
     names = List.filled_by(12, number => "b{number}")
-    for name in names { hold_until_nearly(name, 85, name) }
+    for name in names { run_batch(name, name, :short) }
     set_disk_fault(:full)
     for name in names { expect send(name, "READ 85 34") == "ERR not-saved" }
     set_disk_fault(:slow(1s))
@@ -1096,22 +1034,20 @@ test "a slow disk saves many batches' overshoots together" {
     power_loss()
     set_disk_fault(:ok)
     start([])
-    for name in names {
-      expect send("viewer", "STATUS {name}").contains("lost-overshoot")
-    }
+    for name in names { expect status_of(name).contains("lost-overshoot") }
   })
 }
 
 test "any other unsaved reading waits for the next one, even if it's hot before rewarming" {
   with_server(() => {
-    (end, celsius) = each((85, 20), (85, 33), (50, 40), (20, 60))
-    hold_until_nearly("machine", end)
+    (latest, celsius) = each((80, 20), (80, 33), (40, 40), (10, 60))
+    run_batch("machine", "b", :short, until: latest)
     set_disk_fault(:full)
-    expect send("machine", "READ {end} {celsius}") == "ERR not-saved"
+    expect send("machine", "READ {latest + 5} {celsius}") == "ERR not-saved"
     set_disk_fault(:ok)
     wait(10s)
-    expect send("viewer", "STATUS b").contains("at={end} celsius={celsius}")
-    expect send("machine", "BATCH b dark") == "OK resumed {end - 5}"
+    expect status_of("b").contains("at={latest + 5} celsius={celsius}")
+    expect send("machine", "BATCH b short") == "OK resumed {latest}"
   })
 }
 
@@ -1120,7 +1056,8 @@ fn send_copies(connection: Str, count: Int, request: Str, reply: Str) {
 }
 
 test "a stopped clock leaves a gap from the 21st reading on, and looking doesn't hide it" {
-  with_tempered_dark(() => {
+  with_server(() => {
+    run_batch("A", "x", :dark)
     send_copies("A", 19, "READ 500 15", "OK heat rewarm in-temper late")
     expect send("A", "STATUS x") == just_tempered
     expect send("A", "READ 500 15") == "OK heat melt lost-gap late"
@@ -1130,25 +1067,26 @@ test "a stopped clock leaves a gap from the 21st reading on, and looking doesn't
 }
 
 test "a stopped clock's gap counts even if it couldn't be saved, though reconnecting ends the run" {
-  (end, celsius) = each((50, 27), (50, 40), (85, 31), (85, 15))
+  (latest, celsius) = each((40, 27), (40, 40), (80, 31), (80, 15))
   with_server(() => {
-    hold_until_nearly("machine", end)
-    request = "READ {end - 5} {celsius}"
+    run_batch("machine", "b", :short, until: latest)
+    request = "READ {latest} {celsius}"
     for _ in 0..19 { expect not send("machine", request).contains("lost") }
     set_disk_fault(:full)
     expect send("machine", request) == "ERR not-saved"
     set_disk_fault(:ok)
 
-    expect send("viewer", "STATUS b").starts_with("OK dark melt lost-gap")
-    expect send("machine", "BATCH b dark") == "OK resumed {end - 5}"
-    next = each(request, "READ {end} 14", "READ {end} 33")
+    expect status_of("b").starts_with("OK short melt lost-gap")
+    expect send("machine", "BATCH b short") == "OK resumed {latest}"
+    next = each(request, "READ {latest + 5} 14", "READ {latest + 5} 33")
     expect send("machine", next).starts_with("OK heat melt lost-gap")
     expect send("machine", "READ 90 46\nREAD 105 46\nREAD 120 46").ends_with("cool lost-gap")
   })
 }
 
 test "a stopped clock's count starts again with another time, or with BATCH" {
-  with_tempered_dark(() => {
+  with_server(() => {
+    run_batch("A", "x", :dark)
     for at in [510, 520] {
       expect send("A", "READ {at} 31.5") == "OK hold rewarm in-temper"
       send_copies("A", 19, "READ {at} 31.5", "OK hold rewarm in-temper late")
@@ -1160,7 +1098,8 @@ test "a stopped clock's count starts again with another time, or with BATCH" {
 }
 
 test "a stopped clock goes by the rounded time, on one connection, even if that's behind" {
-  with_melted_dark(() => {
+  with_server(() => {
+    run_batch("A", "x", :dark, until: 300)
     expect send("B", "BATCH x dark") == "OK resumed 300"
     for copies in 0..20 {
       expect send("A", "READ 290.0001{copies} 27.5") == "OK hold cool not-yet late"
@@ -1171,16 +1110,16 @@ test "a stopped clock goes by the rounded time, on one connection, even if that'
 
     // Each further one is a gap too, so it starts the melting hold again.
     send_range("B", 330, 350, "47.5", "OK hold melt lost-gap")
-    expect look().contains("hold=280")
+    expect status_of("x").contains("hold=280")
     expect send("A", "READ 290 47.5") == "OK hold melt lost-gap late"
-    expect look().contains("hold=300")
+    expect status_of("x").contains("hold=300")
   })
 }
 
 // It moves 0.3 degrees for each heat or cool, but 20 seconds late.
 test "a bowl that lags comes into temper if its recipe has no aims" {
-  with_recipe(long_json, () => {
-    expect send("A", "BATCH x dark") == "OK new"
+  with_server(() => {
+    expect send("A", "BATCH x long") == "OK new"
     var tenths = 200, moves: List<Int> = [0, 0], reply = ""
     for at in 0..=2400 by 10 {
       reply = send("A", "READ {at} {tenths / 10}.{tenths % 10}")
@@ -1199,7 +1138,7 @@ test "a bowl that lags comes into temper if its recipe has no aims" {
 
 type Machine = first | second
 type BatchName = a | b
-type RecipeName = dark | milk
+type RecipeName = short | twin
 
 table Pause | seconds: Int {
   usual     | 10
@@ -1239,6 +1178,11 @@ type Step =
   | cut_power
 
 type Steps = List<Step> where it.size <= 24
+
+// The model knows one recipe, so the server has it under both names.
+fn with_model_recipe(recipe_json: Str, scenario: fn()) {
+  with_recipes([("short", recipe_json), ("twin", recipe_json)], scenario)
+}
 
 // Sends a request to the real server, which has to give the reply that the model gave.
 fn compare(edit plain: model.Server, machine: Machine, request: Str, expected: Str) {
@@ -1290,7 +1234,7 @@ fn take_step(edit plain: model.Server, step: Step) {
   }
 
   for machine in Machine.all {
-    if not plain.named.has(machine.name) { compare_batch(edit plain, machine, "b", "dark") }
+    if not plain.named.has(machine.name) { compare_batch(edit plain, machine, "b", "short") }
   }
 
   match step {
@@ -1345,19 +1289,17 @@ fn compare_steps(take plain: model.Server, segments_run: SegmentCount, steps: [S
 }
 
 test "the server agrees with a plain model" (segments_run: SegmentCount, steps: Steps) {
-  with_server(() => compare_steps(model.Server {}, segments_run, steps))
+  with_model_recipe(short_json, () => compare_steps(model.Server {}, segments_run, steps))
 }
 
 const short_life = model.Life { working: 45, floor: 29, cold: 10 }
-
-fn short_life_json() -> Text {
-  with_fields(short_json, `"working_seconds": 45, "floor": 29, "cold_seconds": 10`)
-}
-
-fn with_short_life(scenario: fn()) { with_recipe(short_life_json(), scenario) }
+const short_life_json = TestRecipe.short_life.json()
 
 test "the server agrees with the model about a short working life" (steps: Steps) {
-  with_short_life(() => compare_steps(model.Server { life: short_life }, 3, steps))
+  with_model_recipe(
+    short_life_json,
+    () => compare_steps(model.Server { life: short_life }, 3, steps),
+  )
 }
 
 // These are in tenths of a degree, and cover each band.
@@ -1372,7 +1314,7 @@ test "the server agrees with the model about any aims" (
   segments_run: SegmentCount,
   steps: Steps,
 ) {
-  var plain = model.Server { life: short_life }, recipe_json = short_life_json()
+  var plain = model.Server { life: short_life }, recipe_json = short_life_json
   by_segment: List<(Text, Int?)> = [
     ("melt", aims.melt),
     ("cool", aims.cool),
@@ -1384,7 +1326,7 @@ test "the server agrees with the model about any aims" (
     recipe_json = with_aim(recipe_json, segment, "{tenths / 10}.{tenths % 10}")
   }
 
-  with_recipe(recipe_json, () => compare_steps(plain, segments_run, steps))
+  with_model_recipe(recipe_json, () => compare_steps(plain, segments_run, steps))
 }
 
 type Copies = Int where 18 <= it <= 22
@@ -1405,7 +1347,7 @@ test "the server agrees with the model about a clock that stops" (
   unsaved: Step = :read_unsaved(:first, :same_time, :known, heat)
   ending = are_saved.map(is_saved => if is_saved { repeated } else { unsaved })
   steps = before + List.filled(copies, repeated) + among + ending + after
-  with_server(() => compare_steps(model.Server {}, segments_run, steps))
+  with_model_recipe(short_json, () => compare_steps(model.Server {}, segments_run, steps))
 }
 
 // None of these is an overshoot, and few leave a gap, so a batch usually lasts until it's worn out.
@@ -1417,7 +1359,7 @@ type Wears = List<Wear> where 4 <= it.size <= 14
 test "STATUS agrees with the model as a batch wears out, and no loss by cold or age is undone" (
   wears: Wears,
 ) {
-  with_short_life(() => {
+  with_model_recipe(short_life_json, () => {
     var plain = model.Server { life: short_life }
     for _ in 0..3 { take_step(edit plain, :hold_band(:first)) }
 
@@ -1429,9 +1371,9 @@ test "STATUS agrees with the model as a batch wears out, and no loss by cold or 
       expected = plain.read("first", model.Reading { at, celsius: wear.celsius }, not wear.is_saved)
       compare(edit plain, :first, "READ {at} {wear.celsius}", expected)
       set_disk_fault(:ok)
-      if not wear.is_saved { compare_batch(edit plain, :first, "b", "dark") }
+      if not wear.is_saved { compare_batch(edit plain, :first, "b", "short") }
 
-      status = send("viewer", "STATUS b")
+      status = status_of("b")
       expect status == plain.status("b")
       expect not (is_worn_out and status.contains("in-temper"))
       if status.contains("lost-cold") or status.contains("lost-age") { is_worn_out = true }
@@ -1441,7 +1383,7 @@ test "STATUS agrees with the model as a batch wears out, and no loss by cold or 
 
 // Names batch b, and returns the time that the connection is told.
 fn resume(connection: Str) -> Int {
-  reply = send(connection, "BATCH b dark")
+  reply = send(connection, "BATCH b short")
   reply.trim_prefix("OK resumed ").to_int() else panic("BATCH got {reply}")
 }
 
@@ -1452,7 +1394,7 @@ type Deliveries = List<(Machine, Delivery)> where it.size <= 16
 // other one is below the band, so that it's kept if it can't be saved. This doesn't ask the model.
 test "a good batch stays in temper, however its connections overlap" (deliveries: Deliveries) {
   with_server(() => {
-    temper("first")
+    run_batch("first", "b", :short)
     var times = Machine.all.map(machine => resume(machine.name))
     for (machine, delivery) in deliveries {
       edit at = times[Int(machine)]
@@ -1506,7 +1448,7 @@ test "every reading that was sent counts, whenever the machine hangs up" (bursts
     close("first")
     wait(30s)
     set_disk_fault(:ok)
-    compare_batch(edit plain, :second, "b", "dark")
+    compare_batch(edit plain, :second, "b", "short")
     compare_reading(edit plain, :second, :usual, Heat.working.celsius)
   })
 }
@@ -1525,9 +1467,9 @@ test "no restart clears an overshoot once the disk has worked for 5 seconds, or 
   ending: Ending,
 ) {
   with_server(() => {
-    for name in BatchName.all { hold_until_nearly("machine", 85, name.name) }
+    for name in BatchName.all { run_batch("machine", name.name, :short) }
     for index, failure in failures {
-      expect send("machine {index}", "BATCH {failure.name.name} dark") == "OK resumed 80"
+      expect send("machine {index}", "BATCH {failure.name.name} short") == "OK resumed 80"
     }
 
     set_disk_fault(if fault is :full { :full } else { :error })
@@ -1548,7 +1490,7 @@ test "no restart clears an overshoot once the disk has worked for 5 seconds, or 
     start([])
     for name in BatchName.all {
       has_overshot = failures.any(failure => failure.name == name and failure.heat.celsius > 33)
-      expect send("viewer", "STATUS {name.name}").contains("melt lost-overshoot") == has_overshot
+      expect status_of(name.name).contains("melt lost-overshoot") == has_overshot
     }
   })
 }
@@ -1556,26 +1498,16 @@ test "no restart clears an overshoot once the disk has worked for 5 seconds, or 
 // Where a reading is, by the band of the segment that's running.
 type Place = below | bottom | top | above
 
-// Starts a batch, and keeps it in each band in turn until five seconds before `end`.
-fn hold_until_nearly(connection: Str, end: Int, name: Str = "b") {
-  var lines = "BATCH {name} dark"
-  for at in 5..end by 5 {
-    lines.add("\nREAD {at} {if at <= 35 { 45 } else if at <= 60 { 27 } else { 31 }}")
-  }
-
-  expect send(connection, lines).starts_with("OK new")
-}
-
 // This doesn't know how the server keeps unsaved readings, and doesn't ask the model.
 test "a segment ends just if its readings stayed in the band, saved or not" {
   (end, low, high, if_held, if_not) = each(
-    (35, 45, 50, "cool cool not-yet", "hold melt not-yet"),
+    (30, 45, 50, "cool cool not-yet", "hold melt not-yet"),
     (60, 27, 28, "heat rewarm not-yet", "hold cool not-yet"),
-    (75, 31, 32, "hold rewarm in-temper", "hold rewarm not-yet"),
+    (80, 31, 32, "hold rewarm in-temper", "hold rewarm not-yet"),
   )
   unsaved = [each(Place.all), each(Place.all), each(Place.all)]
   with_server(() => {
-    hold_until_nearly("machine", end)
+    run_batch("machine", "b", :short, until: end - 10)
     set_disk_fault(:full)
     for index, place in unsaved {
       celsius = match place {
@@ -1586,7 +1518,7 @@ test "a segment ends just if its readings stayed in the band, saved or not" {
       }
 
       expect send("machine", "READ {end - 4 + index} {celsius}") == "ERR not-saved"
-      expect send("machine", "BATCH b dark") == "OK resumed {end - 5}"
+      expect send("machine", "BATCH b short") == "OK resumed {end - 10}"
     }
 
     set_disk_fault(:ok)
