@@ -7,7 +7,8 @@ import ./model
 import ./fixtures { long_json, short_json, with_aim }
 import ./scenes/recipes { TestRecipe, recipes_file }
 import ./scenes/steps {
-  follow_recipe, run_batch, send, send_range, status_of, with_recipes, with_server,
+  Ending, fail_to_save, follow_recipe, restart, run_batch, send, send_range, status_of,
+  with_recipes, with_server,
 }
 
 with scenarios
@@ -41,12 +42,7 @@ test "reconnecting never clears an overshoot, however the server ended meanwhile
     run_batch("before", "b", :short)
     expect send("before", "READ 85.5 33.5") == "OK heat melt lost-overshoot"
     close("before")
-
-    ending = each("none", "sigterm", "kill", "power loss")
-    if ending == "sigterm" { send_sigterm() }
-    if ending == "kill" { kill() }
-    if ending == "power loss" { power_loss() }
-    if ending != "none" { start([]) }
+    if each(true, false) { restart(each(Ending.all)) }
 
     expect send("after", "BATCH b short") == "OK resumed 85.5"
     expect send("after", "READ 90 31.5") == "OK heat melt lost-overshoot"
@@ -139,10 +135,7 @@ test "an overshoot that couldn't be saved still counts, and only once" {
 test "a reading below the band starts the holding time again, even if it couldn't be saved" {
   with_server(() => {
     expect send("before", "BATCH b short\nREAD 5 46\nREAD 20 46").ends_with("OK hold melt not-yet")
-    set_disk_fault(:full)
-    expect send("before", "READ 25 40") == "ERR not-saved"
-
-    set_disk_fault(:ok)
+    fail_to_save("before", "READ 25 40")
     expect send("after", "BATCH b short") == "OK resumed 20"
     expect send("after", "READ 35 46") == "OK hold melt not-yet"
     expect send("after", "READ 50 46\nREAD 65 46") == "OK hold melt not-yet\nOK cool cool not-yet"
@@ -160,8 +153,7 @@ test "whatever fails, an overshoot is kept once it's answered, or sent again" {
       expect send("after", "READ 85 34").starts_with("OK heat melt lost-overshoot")
     }
 
-    power_loss()
-    start([])
+    restart(:power_loss)
     expect send("last", "BATCH b short") == "OK resumed 85"
     expect send("last", "READ 90 31.5") == "OK heat melt lost-overshoot"
   })
@@ -209,18 +201,10 @@ fn expect_fresh_batch(connection: Str) {
   expect send(connection, "BATCH b short\nREAD 0 22") == "OK new\nOK heat melt not-yet"
 }
 
-// Leaves batch b with an overshoot that the server has seen, but couldn't save. It will try again
-// within a second, so a test checks that it's still told `OK resumed 80`.
-fn leave_unsaved_overshoot() {
-  run_batch("overheated", "b", :short)
-  set_disk_fault(:full)
-  expect send("overheated", "READ 85 34") == "ERR not-saved"
-  set_disk_fault(:ok)
-}
-
 test "END forgets a reading that couldn't be saved" {
   with_server(() => {
-    leave_unsaved_overshoot()
+    run_batch("overheated", "b", :short)
+    fail_to_save("overheated", "READ 85 34")
     expect send("machine", "BATCH b short\nEND") == "OK resumed 80\nOK"
     expect_fresh_batch("machine")
   })
@@ -228,7 +212,8 @@ test "END forgets a reading that couldn't be saved" {
 
 test "an END that couldn't be saved leaves an unsaved overshoot with its batch" {
   with_server(() => {
-    leave_unsaved_overshoot()
+    run_batch("overheated", "b", :short)
+    fail_to_save("overheated", "READ 85 34")
     set_disk_fault(:full)
     expect send("ender", "BATCH b short\nEND") == "OK resumed 80\nERR not-saved"
     set_disk_fault(:ok)
@@ -239,7 +224,8 @@ test "an END that couldn't be saved leaves an unsaved overshoot with its batch" 
 
 test "whatever fails during END, a batch that starts anew inherits no reading" {
   with_server(() => {
-    leave_unsaved_overshoot()
+    run_batch("overheated", "b", :short)
+    fail_to_save("overheated", "READ 85 34")
     expect send("ender", "BATCH b short") == "OK resumed 80"
     ended = simulate(() => send("ender", "END"))
 
@@ -255,7 +241,8 @@ test "whatever fails during END, a batch that starts anew inherits no reading" {
 
 test "a batch that starts while END is being saved inherits no reading" {
   with_server(() => {
-    leave_unsaved_overshoot()
+    run_batch("overheated", "b", :short)
+    fail_to_save("overheated", "READ 85 34")
     expect send("ender", "BATCH b short") == "OK resumed 80"
     (ended, started) = simulate(only: [], () => {
       tasks.all(() => send("ender", "END"), () => send("machine", "BATCH b short\nREAD 0 22"))
@@ -283,7 +270,8 @@ test "a reading for a batch that has ended isn't kept for the next one, even if 
 test "a connection to a batch that has ended can't add or drop the next one's unsaved reading" {
   with_server(() => {
     leave_stale_connection()
-    leave_unsaved_overshoot()
+    run_batch("overheated", "b", :short)
+    fail_to_save("overheated", "READ 85 34")
     (request, reply) = each(("READ 90 60", "ERR no-batch"), ("END", "OK"))
     expect send("stale", request) == reply
     expect send("machine", "BATCH b short\nREAD 86 31.5")
@@ -333,8 +321,7 @@ test "a reading needs a batch, and doesn't go to the last one after a refused BA
 test "a batch is still tied to its recipe after a power failure" {
   with_server(() => {
     expect send("before", "BATCH b short") == "OK new"
-    power_loss()
-    start([])
+    restart(:power_loss)
     expect send("after", "BATCH b long") == "ERR wrong-recipe"
     expect send("again", "BATCH b short") == "OK new"
   })
@@ -452,8 +439,7 @@ test "an overshoot that was held up on the old connection counts, however late" 
 test "a clock that jumps back from the time that BATCH gave leaves a gap" {
   with_server(() => {
     run_batch("A", "x", :long)
-    kill()
-    start([])
+    restart(:kill)
     expect send("B", "BATCH x long") == "OK resumed 500"
     expect send("B", "READ 470 31.5") == "OK hold rewarm in-temper late"
     expect send("B", "READ 469.999 31.5") == "OK heat melt lost-gap late"
@@ -502,9 +488,7 @@ test "an unsaved reading goes by what its own connection knew, and not the one t
     run_batch("A", "x", :long)
     expect send("B", "BATCH x long") == "OK resumed 500"
     send_range("B", 510, 570, "31.5", "OK hold rewarm in-temper")
-    set_disk_fault(:full)
-    expect send(failing, "READ 510 30") == "ERR not-saved"
-    set_disk_fault(:ok)
+    fail_to_save(failing, "READ 510 30")
     expect send(saving, "READ 580 31.5") == reply
   })
 }
@@ -644,8 +628,7 @@ test "a late overshoot gives the loss its time, but isn't the latest reading, ev
     lost = "OK bar melt lost-overshoot at=600 celsius=31.5 hold=300 work=- cold=- lost=595"
     expect status_of("x") == lost
 
-    power_loss()
-    start([])
+    restart(:power_loss)
     expect send("B", "STATUS x") == lost
   })
 }
@@ -668,9 +651,7 @@ test "STATUS counts an overshoot that couldn't be saved, and neither saves it no
   with_server(() => {
     run_batch("A", "x", :bar)
     lost = "OK bar melt lost-overshoot at=510 celsius=34 hold=300 work=- cold=- lost=510"
-    set_disk_fault(:full)
-    expect send("A", "READ 510 34") == "ERR not-saved"
-    set_disk_fault(:ok)
+    fail_to_save("A", "READ 510 34")
     expect status_of("x") == lost
     expect status_of("x") == lost
     expect send("B", "BATCH x bar") == "OK resumed 500"
@@ -691,14 +672,6 @@ test "STATUS shows an overshoot from when it arrives, while the disk is slow or 
   })
 }
 
-// Sends a reading for batch x while the disk is full, and then reconnects.
-fn fail_to_save(reading: Str) {
-  set_disk_fault(:full)
-  expect send("A", "READ {reading}") == "ERR not-saved"
-  set_disk_fault(:ok)
-  expect send("A", "BATCH x bar").starts_with("OK resumed")
-}
-
 test "no warmer or cooler reading hides an unsaved one that's too cold or too old" {
   (celsius, word) = each(("28", "lost-cold"), ("31.5", "lost-age"))
   other = each("610 32.5", "610 20", "595 20")
@@ -706,9 +679,11 @@ test "no warmer or cooler reading hides an unsaved one that's too cold or too ol
     run_batch("A", "x", :bar)
     send_range("A", 510, 600, "31.5", "OK hold rewarm in-temper")
     lost = "OK bar melt {word} at=625 celsius={celsius} hold=300 work=- cold=- lost=625"
-    fail_to_save("625 {celsius}")
+    fail_to_save("A", "READ 625 {celsius}")
+    expect send("A", "BATCH x bar") == "OK resumed 600"
     expect status_of("x") == lost
-    fail_to_save(other)
+    fail_to_save("A", "READ {other}")
+    expect send("A", "BATCH x bar") == "OK resumed 600"
     expect status_of("x") == lost
     expect send("A", "READ {other}").starts_with("OK heat melt {word}")
     expect status_of("x").ends_with("lost=625")
@@ -719,11 +694,14 @@ test "of several unsaved readings that are cold or too old, the latest is the on
   with_server(() => {
     run_batch("A", "x", :bar)
     send_range("A", 510, 600, "31.5", "OK hold rewarm in-temper")
-    fail_to_save("610 20")
-    fail_to_save("625 28")
+    fail_to_save("A", "READ 610 20")
+    expect send("A", "BATCH x bar") == "OK resumed 600"
+    fail_to_save("A", "READ 625 28")
+    expect send("A", "BATCH x bar") == "OK resumed 600"
     expect status_of("x")
       == "OK bar melt lost-cold at=625 celsius=28 hold=300 work=- cold=- lost=625"
-    fail_to_save("626 32.5")
+    fail_to_save("A", "READ 626 32.5")
+    expect send("A", "BATCH x bar") == "OK resumed 600"
     expect status_of("x")
       == "OK bar melt lost-age at=626 celsius=32.5 hold=300 work=- cold=- lost=626"
     expect send("A", "READ 627 19") == "OK heat melt lost-age"
@@ -735,7 +713,8 @@ test "unsaved cold time counts once, whether or not the reading is sent again" {
     run_batch("A", "x", :bar)
     expect send("B", "BATCH x bar") == "OK resumed 500"
     expect send("A", "READ 505 31.5") == "OK hold rewarm in-temper"
-    fail_to_save("510 -0.5")
+    fail_to_save("A", "READ 510 -0.5")
+    expect send("A", "BATCH x bar") == "OK resumed 505"
     expect status_of("x")
       == "OK bar rewarm in-temper at=510 celsius=-0.5 hold=0 work=110 cold=15 lost=-"
 
@@ -752,8 +731,10 @@ test "unsaved cold time counts once, whether or not the reading is sent again" {
 test "an unsaved overshoot comes before unsaved cold, which isn't kept for the next run" {
   with_server(() => {
     run_batch("A", "x", :bar)
-    fail_to_save("500 34")
-    fail_to_save("9000 20")
+    fail_to_save("A", "READ 500 34")
+    expect send("A", "BATCH x bar") == "OK resumed 500"
+    fail_to_save("A", "READ 9000 20")
+    expect send("A", "BATCH x bar") == "OK resumed 500"
     expect status_of("x")
       == "OK bar melt lost-overshoot at=500 celsius=31.5 hold=300 work=- cold=- lost=500"
 
@@ -949,12 +930,11 @@ test "an overshoot is saved once the disk recovers, so that a restart doesn't cl
     set_disk_fault(:ok)
     if each(true, false) {
       wait(5s)
-      kill()
+      restart(:kill)
     } else {
-      send_sigterm()
+      restart(:clean_stop)
     }
 
-    start([])
     expect status_of("x")
       == "OK dark melt lost-overshoot at=510 celsius=40 hold=300 work=- cold=- lost=510"
     expect send("B", "BATCH x dark") == "OK resumed 510"
@@ -964,7 +944,8 @@ test "an overshoot is saved once the disk recovers, so that a restart doesn't cl
 
 test "an overshoot that's saved by itself never reaches a later batch of the same name" {
   with_server(() => {
-    leave_unsaved_overshoot()
+    run_batch("overheated", "b", :short)
+    fail_to_save("overheated", "READ 85 34")
     expect send("machine", "BATCH b short") == "OK resumed 80"
     set_disk_fault(:slow(2s))  // The server tries to save it while END is being saved.
     simulate(only: [], () => {
@@ -998,8 +979,7 @@ test "a clean stop saves an overshoot, however recently a sync failed" {
     _ = write_bytes("machine", "READ 85 34\n", 20ms)
     wait(Duration.from_ms(each(0..120) * 10))
     set_disk_fault(:ok)
-    send_sigterm()
-    start([])
+    restart(:clean_stop)
     expect status_of("b").starts_with("OK short melt lost-overshoot")
   })
 }
@@ -1042,9 +1022,7 @@ test "any other unsaved reading waits for the next one, even if it's hot before 
   with_server(() => {
     (latest, celsius) = each((80, 20), (80, 33), (40, 40), (10, 60))
     run_batch("machine", "b", :short, until: latest)
-    set_disk_fault(:full)
-    expect send("machine", "READ {latest + 5} {celsius}") == "ERR not-saved"
-    set_disk_fault(:ok)
+    fail_to_save("machine", "READ {latest + 5} {celsius}")
     wait(10s)
     expect status_of("b").contains("at={latest + 5} celsius={celsius}")
     expect send("machine", "BATCH b short") == "OK resumed {latest}"
@@ -1072,9 +1050,7 @@ test "a stopped clock's gap counts even if it couldn't be saved, though reconnec
     run_batch("machine", "b", :short, until: latest)
     request = "READ {latest} {celsius}"
     for _ in 0..19 { expect not send("machine", request).contains("lost") }
-    set_disk_fault(:full)
-    expect send("machine", request) == "ERR not-saved"
-    set_disk_fault(:ok)
+    fail_to_save("machine", request)
 
     expect status_of("b").starts_with("OK short melt lost-gap")
     expect send("machine", "BATCH b short") == "OK resumed {latest}"
@@ -1404,9 +1380,7 @@ test "a good batch stays in temper, however its connections overlap" (deliveries
           expect send(machine.name, steady_reading(at)).contains(" rewarm in-temper")
         }
         :not_saved => {
-          set_disk_fault(:full, optional: true)
-          expect send(machine.name, steady_reading(at + 10)) == "ERR not-saved"
-          set_disk_fault(:ok)
+          fail_to_save(machine.name, steady_reading(at + 10))
           at = resume(machine.name)
         }
         :reconnect => {
@@ -1458,7 +1432,6 @@ data Failure { name: BatchName, seconds: WearSeconds, heat: Heat, outage_ms: Out
 type OutageMs = Int where 0 <= it <= 20_000
 type Failures = List<Failure> where 1 <= it.size <= 4
 type Fault = full | error
-type Ending = kill | power_loss | clean_stop
 
 // This doesn't know how the server keeps unsaved readings, and doesn't ask the model.
 test "no restart clears an overshoot once the disk has worked for 5 seconds, or at a clean stop" (
@@ -1481,13 +1454,7 @@ test "no restart clears an overshoot once the disk has worked for 5 seconds, or 
 
     set_disk_fault(:ok)
     if ending is not :clean_stop { wait(5s) }
-    match ending {
-      :kill => kill()
-      :power_loss => power_loss()
-      :clean_stop => send_sigterm()
-    }
-
-    start([])
+    restart(ending)
     for name in BatchName.all {
       has_overshot = failures.any(failure => failure.name == name and failure.heat.celsius > 33)
       expect status_of(name.name).contains("melt lost-overshoot") == has_overshot

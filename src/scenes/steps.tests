@@ -1,6 +1,6 @@
 // The steps that the scenes share. A scene runs the real main on a simulated network, disk and
 // clock.
-import server/scenarios { write_bytes }
+import server/scenarios { kill, power_loss, send_sigterm, set_disk_fault, start, write_bytes }
 import ../main
 import ./recipes { TestRecipe, recipes_file }
 
@@ -60,4 +60,24 @@ fn reading_and_reply(recipe: TestRecipe, elapsed: Int, word: Str) -> (Text, Text
   if elapsed == recipe.cooled { return ("27.5", "OK heat rewarm {word}") }
   if elapsed < recipe.tempered { return ("31.5", "OK hold rewarm {word}") }
   ("31.5", "OK hold rewarm in-temper")
+}
+
+// Sends a request while the disk is full, which closes its connection. The disk then works again,
+// so an overshoot stays unsaved for a second at most. The time that BATCH gives shows if it has.
+pub fn fail_to_save(connection: Str, request: Str) {
+  set_disk_fault(:full)
+  expect send(connection, request) == "ERR not-saved"
+  set_disk_fault(:ok)
+}
+
+pub type Ending = kill | power_loss | clean_stop
+
+pub fn restart(ending: Ending) {
+  match ending {
+    :kill => kill()
+    :power_loss => power_loss()
+    :clean_stop => send_sigterm()
+  }
+
+  start([])
 }
