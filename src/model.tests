@@ -1,4 +1,4 @@
-// A plain version of the server, from README.md and NOTES.md, for main.tests to compare it with. It
+// A plain version of the server, from README.md and NOTES.md, for the scenes to compare it with. It
 // shares no code with the server, and knows only the short recipe, in whole seconds and degrees.
 
 // Each segment's name, the ends of its band and its holding time.

@@ -29,6 +29,10 @@ pub fn send_range(connection: Str, first: Int, last: Int, celsius: Str, reply: S
   for at in first..=last by 10 { expect send(connection, "READ {at} {celsius}") == reply }
 }
 
+pub fn send_copies(connection: Str, count: Int, request: Str, reply: Str) {
+  for _ in 0..count { expect send(connection, request) == reply }
+}
+
 // Asks about a batch, on a connection that has sent no BATCH.
 pub fn status_of(name: Str) -> Text { send("viewer", "STATUS {name}") }
 
@@ -60,6 +64,17 @@ fn reading_and_reply(recipe: TestRecipe, elapsed: Int, word: Str) -> (Text, Text
   if elapsed == recipe.cooled { return ("27.5", "OK heat rewarm {word}") }
   if elapsed < recipe.tempered { return ("31.5", "OK hold rewarm {word}") }
   ("31.5", "OK hold rewarm in-temper")
+}
+
+// The status of a dark batch that run_batch has taken into temper.
+pub const just_tempered =
+  "OK dark rewarm in-temper at=500 celsius=31.5 hold=0 work=14400 cold=300 lost=-"
+
+// Leaves the connection open on a batch that overshot, and that another has since ended.
+pub fn leave_stale_connection(connection: Str, name: Str) {
+  run_batch(connection, name, :short)
+  expect send(connection, "READ 85 34") == "OK heat melt lost-overshoot"
+  expect send("ender", "BATCH {name} short\nEND") == "OK resumed 85\nOK"
 }
 
 // Sends a request while the disk is full, which closes its connection. The disk then works again,
