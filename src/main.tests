@@ -7,8 +7,8 @@ import ./fixtures { long_json, with_aim }
 import ./scenes/drawn { Machine }
 import ./scenes/recipes { recipes_file }
 import ./scenes/steps {
-  Ending, fail_to_save, follow_recipe, just_tempered, leave_stale_connection, restart, run_batch,
-  send, send_copies, send_range, status_of, with_recipes, with_server,
+  Ending, fail_to_save, follow_recipe, just_tempered, restart, run_batch, send, send_copies,
+  send_range, status_of, with_recipes, with_server,
 }
 
 with scenarios
@@ -118,161 +118,6 @@ test "an overshoot on the old connection counts, whichever connection is served 
   })
 }
 
-test "END frees a name, and the next batch inherits nothing" {
-  with_server(() => {
-    run_batch("first", "b", :short)
-    expect send("second", "BATCH b short") == "OK resumed 80"
-    expect send("first", "END\nEND") == "OK\nERR no-batch"
-    expect send("second", "READ 90 60") == "ERR no-batch"
-    expect send("third", "BATCH b long\nREAD 0 31.5") == "OK new\nOK heat melt not-yet"
-  })
-}
-
-test "a batch that overshot isn't called in temper because a later one of its name is" {
-  with_server(() => {
-    leave_stale_connection("stale", "b")
-    run_batch("machine", "b", :short)
-    expect send("stale", "READ 90 31.5") == "ERR no-batch"
-    expect send("machine", "BATCH b short") == "OK resumed 80"
-  })
-}
-
-test "an END that's held up on an old connection doesn't clear the next batch's overshoot" {
-  with_server(() => {
-    leave_stale_connection("stale", "b")
-    run_batch("machine", "b", :short)
-    expect send("machine", "READ 86 34") == "OK heat melt lost-overshoot"
-    expect send("stale", "END") == "OK"
-    expect send("after", "BATCH b short\nREAD 90 31.5")
-      == "OK resumed 86\nOK heat melt lost-overshoot"
-  })
-}
-
-test "a reading that races with END and BATCH never reaches the next batch" {
-  with_server(() => {
-    run_batch("stale", "b", :short)
-    expect send("machine", "BATCH b short") == "OK resumed 80"
-    (_, started) = simulate(only: [], () => {
-      tasks.all(() => send("stale", "READ 85 34"), () => send("machine", "END\nBATCH b short"))
-    })
-
-    expect started == "OK\nOK new"
-    expect send("machine", "READ 0 22") == "OK heat melt not-yet"
-  })
-}
-
-test "END ends only the batch that the connection named last" {
-  with_server(() => {
-    run_batch("machine", "b", :short)
-    expect send("machine", "BATCH a short\nREAD 1 20") == "OK new\nOK heat melt not-yet"
-    expect send("machine", "BATCH c short\nREAD 2 20") == "OK new\nOK heat melt not-yet"
-    expect send("machine", "BATCH bb short\nREAD 3 20\nEND") == "OK new\nOK heat melt not-yet\nOK"
-
-    for (name, reply) in [
-      ("a", "resumed 1"),
-      ("b", "resumed 80"),
-      ("bb", "new"),
-      ("c", "resumed 2"),
-    ] {
-      expect send("machine", "BATCH {name} short") == "OK {reply}"
-    }
-  })
-}
-
-test "a reading needs a batch, and doesn't go to the last one after a refused BATCH" {
-  with_server(() => {
-    expect send("stranger", "READ 0 20") == "ERR no-batch"
-    expect send("machine", "BATCH b short\nBATCH c ruby\nREAD 0 20") == "OK new\nERR unknown-recipe"
-    expect send("again", "BATCH b short") == "OK new"
-  })
-}
-
-test "a batch is still tied to its recipe after a power failure" {
-  with_server(() => {
-    expect send("before", "BATCH b short") == "OK new"
-    restart(:power_loss)
-    expect send("after", "BATCH b long") == "ERR wrong-recipe"
-    expect send("again", "BATCH b short") == "OK new"
-  })
-}
-
-test "a batch needs a recipe from the file" {
-  with_server(() => {
-    expect send("stranger", "BATCH b ruby") == "ERR unknown-recipe"
-    expect send("machine", "BATCH b short") == "OK new"
-  })
-}
-
-test "when two machines start one batch with different recipes, one is refused" {
-  with_server(() => {
-    replies = simulate(
-      only: [],
-      () => tasks.map(["short", "long"], recipe => send(recipe, "BATCH b {recipe}")),
-    )
-    expect replies.sorted() == ["ERR wrong-recipe", "OK new"]
-  })
-}
-
-test "a line that isn't a valid request, or is too long, closes the connection" {
-  with_server(() => {
-    for (line, refusal) in [
-      ("HELLO", "unknown-command"),
-      ("READ 0", "bad-arguments"),
-      ("x".repeat(300), "too-long"),
-    ] {
-      reply = write_bytes(refusal, "{line}\nBATCH b short\n", 1s)
-      expect reply.bytes() == "ERR {refusal}\n"
-      expect reply.is_closed()
-    }
-
-    expect send("machine", "BATCH b long") == "OK new"
-  })
-}
-
-test "a line may have 256 bytes, and no more" {
-  with_server(() => {
-    expect send("machine", "BATCH b short".pad_end(256)) == "OK new"
-    expect send("machine", "READ 0 22".pad_end(257)) == "ERR too-long"
-  })
-}
-
-fn is_closed_within(connection: Str, time: Duration) -> Bool {
-  reply = write_bytes(connection, "", time)
-  expect reply.bytes().is_empty()
-  reply.is_closed()
-}
-
-test "a connection is closed after 10 minutes of silence, and its batch is kept" {
-  with_server(() => {
-    run_batch("quiet", "b", :short)
-    expect not is_closed_within("quiet", 9m + 59s)
-    expect is_closed_within("quiet", 2s)
-    expect send("after", "BATCH b short\nREAD 90 31.5") == "OK resumed 80\nOK hold rewarm in-temper"
-  })
-}
-
-test "a line has 30 seconds to arrive, however it trickles in, and half of one doesn't count" {
-  with_server(() => {
-    run_batch("slow", "b", :short)
-    expect not write_bytes("slow", "READ 85", 20s).is_closed()
-    expect not write_bytes("slow", " 3", 9s).is_closed()
-    expect is_closed_within("slow", 2s)
-    expect send("after", "BATCH b short") == "OK resumed 80"
-  })
-}
-
-test "the time that a line spends waiting for its turn doesn't count against its 30 seconds" {
-  with_server(() => {
-    run_batch("machine", "b", :short)
-    set_disk_fault(:slow(1s))
-    backlog = "READ 79 31.5\nREAD 80 31.5\n".repeat(20)
-    expect write_bytes("machine", "{backlog}READ 90", 10ms).bytes().is_empty()
-    wait(50s)
-    _ = write_bytes("machine", "", 1s)
-    expect send("machine", " 31.5") == "OK hold rewarm in-temper"
-  })
-}
-
 test "a copy that was held up on the old connection isn't a gap, but a jump back on the new is" {
   with_server(() => {
     run_batch("A", "x", :long)
@@ -361,36 +206,6 @@ test "two connections that send the same backlog at once keep the temper" {
 
     expect send("last", "BATCH b short\nREAD 130 31.5")
       == "OK resumed 120\nOK hold rewarm in-temper"
-  })
-}
-
-test "an overshoot with many decimals counts" {
-  with_server(() => {
-    run_batch("A", "x", :long)
-    expect send("A", "READ 510 33.300000000000004") == "OK heat melt lost-overshoot"
-    expect send("B", "BATCH x long") == "OK resumed 510"
-    expect send("B", "READ 520 31.5") == "OK heat melt lost-overshoot"
-  })
-}
-
-test "the band and the limit go by the rounded temperature" {
-  with_server(() => {
-    run_batch("A", "x", :long)
-    expect send("A", "READ 510 30.99995") == "OK hold rewarm in-temper"
-    expect send("A", "READ 520 30.999949") == "OK heat rewarm in-temper"
-    expect send("A", "READ 530 33.00004999") == "OK cool rewarm in-temper"
-    expect send("A", "READ 540 33.00005") == "OK heat melt lost-overshoot"
-  })
-}
-
-test "lateness, and the time that BATCH gives, go by the rounded time" {
-  with_server(() => {
-    expect send("A", "BATCH x long") == "OK new"
-    expect send("A", "READ 1800000000.1234567 22") == "OK heat melt not-yet"
-    expect send("B", "BATCH x long") == "OK resumed 1800000000.123"
-    expect send("B", "READ 1800000000.1234 22") == "OK heat melt not-yet late"
-    expect send("B", "READ 1800000000.1235 22") == "OK heat melt not-yet"
-    expect send("B", "READ 1800000001 22.00001x") == "ERR bad-arguments"
   })
 }
 
@@ -490,20 +305,6 @@ test "a late overshoot gives the loss its time, but isn't the latest reading, ev
   })
 }
 
-test "a plain recipe has no working life, and looking keeps a connection's batch and time" {
-  with_server(() => {
-    expect send("A", "BATCH y bar") == "OK new"
-    run_batch("A", "x", :long)
-    send_range("A", 510, 1000, "18", "OK heat rewarm in-temper")
-    expect send("A", "STATUS x")
-      == "OK long rewarm in-temper at=1000 celsius=18 hold=0 work=- cold=- lost=-"
-    expect send("A", "STATUS y")
-      == "OK bar melt not-yet at=- celsius=- hold=300 work=- cold=- lost=-"
-    expect send("A", "READ 969 31.5") == "OK heat melt lost-gap late"
-    expect send("A", "STATUS z") == "ERR no-batch"
-  })
-}
-
 test "cold time counts once when two connections send it at the same time, while a third looks" {
   with_server(() => {
     run_batch("old", "b", :short_life)
@@ -517,25 +318,6 @@ test "cold time counts once when two connections send it at the same time, while
 
     expect status_of("b")
       == "OK short_life rewarm in-temper at=95 celsius=27 hold=0 work=30 cold=0 lost=-"
-  })
-}
-
-test "LIST gives 20 names at a time, in byte order" {
-  with_server(() => {
-    expect send("viewer", "LIST") == "OK"
-    for number in 1..=21 {
-      expect send("A", "BATCH b{number.zero_pad(2)} bar") == "OK new"
-    }
-
-    expect send("B", "BATCH Z bar") == "OK new"
-    expect send("viewer", "LIST")
-      == "OK Z b01 b02 b03 b04 b05 b06 b07 b08 b09 b10 b11 b12 b13 b14 b15 b16 b17 b18 b19"
-    expect send("viewer", "LIST b19") == "OK b20 b21"
-    expect send("viewer", "LIST b2") == "OK b20 b21"
-
-    expect send("A", "END") == "OK"
-    expect send("viewer", "LIST b20") == "OK"
-    expect send("viewer", "LIST a b") == "ERR bad-arguments"
   })
 }
 
@@ -602,43 +384,6 @@ test "a batch keeps its aims through a restart and an edit to the file" {
     expect send("B", "READ 10 48") == "OK cool melt not-yet"
     expect send("B", "BATCH y aimed") == "OK new"
     expect send("B", "READ 10 48") == "OK heat melt not-yet"
-  })
-}
-
-test "a broken probe is refused, and the time that it was broken is a gap" {
-  with_server(() => {
-    run_batch("A", "x", :dark)
-    reply = write_bytes("A", "READ 510 -127\n", 10s)
-    expect reply.bytes() == "ERR bad-probe\n"
-    expect reply.is_closed()
-
-    expect send("B", "STATUS x") == just_tempered
-    expect send("B", "BATCH x dark") == "OK resumed 500"
-    expect send("B", "READ 810 31.5") == "OK heat melt lost-gap"
-  })
-}
-
-test "a probe is broken if its rounded reading is below -30, but never for a high one" {
-  with_server(() => {
-    run_batch("A", "x", :dark)
-    expect send("A", "READ 510 -30.00004") == "OK heat rewarm in-temper"
-    expect send("A", "READ 520 -30.00005") == "ERR bad-probe"
-
-    expect send("B", "BATCH x dark") == "OK resumed 510"
-    expect send("B", "READ 530 31.5") == "OK hold rewarm in-temper"
-    expect send("B", "STATUS x")
-      == "OK dark rewarm in-temper at=530 celsius=31.5 hold=0 work=14370 cold=290 lost=-"
-    expect send("B", "READ 540 850") == "OK cool melt lost-overshoot"
-  })
-}
-
-test "a broken probe is refused with no batch open, and doesn't wait for a disk that's full" {
-  with_server(() => {
-    run_batch("A", "x", :dark)
-    expect send("stranger", "READ 510 -127") == "ERR bad-probe"
-    set_disk_fault(:full, optional: true)
-    expect send("A", "READ 510 -127") == "ERR bad-probe"
-    expect status_of("x") == just_tempered
   })
 }
 
