@@ -2,7 +2,7 @@
 // other subject has a file in scenes/.
 import tasks
 import server/scenarios { close, set_disk_fault, wait, write_bytes }
-import ./scenes/steps { Ending, restart, run_batch, send, with_server }
+import ./scenes/steps { Ending, restart, run_batch, send, with_recipes, with_server }
 
 with scenarios
 
@@ -27,6 +27,25 @@ test "a machine is guided into temper, and kept there" {
     expect send("machine", "READ 90 33") == "OK cool rewarm in-temper late"
     expect send("machine", "READ 100 30") == "OK heat rewarm in-temper"
     expect send("machine", "READ 200 31.5") == "OK heat melt lost-gap"
+  })
+}
+
+test "with no holding times, each segment still takes a new reading of its own" {
+  quick = """
+    \{
+      "melt": \{ "low": 45, "high": 45, "hold_seconds": 0 },
+      "cool": \{ "low": 28, "high": 31, "hold_seconds": 0 },
+      "rewarm": \{ "low": 30, "high": 32, "hold_seconds": 0 },
+      "limit": 33
+    }
+    """
+  with_recipes([("quick", quick)], () => {
+    expect send("A", "BATCH x quick") == "OK new"
+    expect send("A", "READ 0 45.0001") == "OK cool melt not-yet"
+    expect send("A", "READ 1 45") == "OK cool cool not-yet"
+    expect send("A", "READ 2 30.5") == "OK hold rewarm not-yet"
+    expect send("A", "READ 2 30.5") == "OK hold rewarm not-yet late"
+    expect send("A", "READ 3 30.5") == "OK hold rewarm in-temper"
   })
 }
 

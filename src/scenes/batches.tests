@@ -1,7 +1,10 @@
 // Starting, resuming and ending batches, and using a name again.
 import tasks
-import server/scenarios
-import ./steps { leave_stale_connection, restart, run_batch, send, with_server }
+import server/scenarios { write_file }
+import ./steps {
+  just_tempered, leave_stale_connection, restart, run_batch, send, send_range, status_of,
+  with_server,
+}
 
 with scenarios
 
@@ -26,6 +29,23 @@ test "a batch needs a recipe from the file" {
   with_server(() => {
     expect send("stranger", "BATCH b ruby") == "ERR unknown-recipe"
     expect send("machine", "BATCH b short") == "OK new"
+  })
+}
+
+test "a batch can finish after its recipe has been removed from the file" {
+  with_server(() => {
+    run_batch("A", "x", :dark, until: 300)
+    write_file("recipes.json", `{}`)
+    restart(:clean_stop)
+
+    expect send("B", "BATCH y dark") == "ERR unknown-recipe"
+    expect send("C", "BATCH x ruby") == "ERR wrong-recipe"
+    expect send("D", "BATCH x dark") == "OK resumed 300"
+    send_range("D", 310, 420, "27.5", "OK hold cool not-yet")
+    expect send("D", "READ 430 27.5") == "OK heat rewarm not-yet"
+    send_range("D", 440, 490, "31.5", "OK hold rewarm not-yet")
+    expect send("D", "READ 500 31.5") == "OK hold rewarm in-temper"
+    expect status_of("x") == just_tempered
   })
 }
 

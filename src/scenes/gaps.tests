@@ -1,4 +1,4 @@
-// Gaps while cooling, and clocks that stop. late_readings.tests has more on clocks that jump back.
+// Clocks that jump or stop. late_readings.tests has more on clocks that jump back.
 import server/scenarios
 import ./steps { just_tempered, run_batch, send, send_copies, send_range, status_of, with_server }
 
@@ -48,6 +48,21 @@ test "a stopped clock leaves a gap from the 21st reading on, and looking doesn't
     expect send("A", "READ 500 15") == "OK heat melt lost-gap late"
     expect send("A", "STATUS x")
       == "OK dark melt lost-gap at=500 celsius=31.5 hold=300 work=- cold=- lost=500"
+  })
+}
+
+test "while melting, a long jump or a stopped clock only starts the hold again" {
+  with_server(() => {
+    run_batch("A", "x", :dark, until: 290)
+    send_range("A", 86400, 86420, "47.5", "OK hold melt not-yet")
+    send_copies("A", 19, "READ 86420 47.5", "OK hold melt not-yet late")
+    expect send("A", "LIST") == "OK x"
+    expect send("A", "STATUS x")
+      == "OK dark melt not-yet at=86420 celsius=47.5 hold=280 work=- cold=- lost=-"
+
+    expect send("A", "READ 86420 47.5") == "OK hold melt not-yet late"
+    expect send("A", "STATUS x")
+      == "OK dark melt not-yet at=86420 celsius=47.5 hold=300 work=- cold=- lost=-"
   })
 }
 

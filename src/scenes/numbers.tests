@@ -34,6 +34,18 @@ test "lateness, and the time that BATCH gives, go by the rounded time" {
   })
 }
 
+test "a bad time, or a number that's too large or badly written, is refused and changes nothing" {
+  with_server(() => {
+    run_batch("A", "x", :dark)
+    for request in ["READ -1 -127", "READ 510 -1e38", "READ 510 40,5"] {
+      expect send("A", "BATCH x dark") == "OK resumed 500"
+      expect send("A", request) == "ERR bad-arguments"
+    }
+
+    expect status_of("x") == just_tempered
+  })
+}
+
 test "a broken probe is refused, and the time that it was broken is a gap" {
   with_server(() => {
     run_batch("A", "x", :dark)

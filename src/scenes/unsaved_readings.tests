@@ -2,8 +2,8 @@
 import tasks
 import server/scenarios { set_disk_fault, wait, write_bytes }
 import ./steps {
-  fail_to_save, follow_recipe, leave_stale_connection, run_batch, send, send_range, status_of,
-  with_server,
+  fail_to_save, follow_recipe, just_tempered, leave_stale_connection, restart, run_batch, send,
+  send_copies, send_range, status_of, with_server,
 }
 
 with scenarios
@@ -19,6 +19,23 @@ test "an overshoot that couldn't be saved still counts, and only once" {
     expect send("after", "BATCH b short") == "OK resumed 80"
     expect send("after", "READ 90 31.5") == "OK heat melt lost-overshoot"
     expect send("after", "READ 100 46\nREAD 115 46\nREAD 130 46").ends_with("cool lost-overshoot")
+  })
+}
+
+test "an unsaved stopped clock comes before unsaved cold, and an overshoot before both" {
+  with_server(() => {
+    run_batch("A", "x", :dark)
+    send_copies("A", 19, "READ 500 31.5", "OK hold rewarm in-temper late")
+    for connection in ["B", "C"] { expect send(connection, "BATCH x dark") == "OK resumed 500" }
+
+    set_disk_fault(:full)
+    expect send("B", "READ 510 20") == "ERR not-saved"
+    expect send("A", "READ 500 31.5") == "ERR not-saved"
+    expect status_of("x")
+      == "OK dark melt lost-gap at=500 celsius=31.5 hold=300 work=- cold=- lost=500"
+    expect send("C", "READ 505 40") == "ERR not-saved"
+    expect status_of("x")
+      == "OK dark melt lost-overshoot at=505 celsius=40 hold=300 work=- cold=- lost=505"
   })
 }
 
@@ -190,6 +207,16 @@ test "an unsaved reading goes by what its own connection knew, and not the one t
   })
 }
 
+test "while cooling, an unsaved jump of the clock counts only if it's the reading that waits" {
+  (celsius, reply) = each(("27.5", "OK hold cool not-yet"), ("18", "OK heat melt lost-gap"))
+  with_server(() => {
+    run_batch("A", "x", :dark, until: 300)
+    fail_to_save("A", "READ 0 {celsius}")
+    expect send("B", "BATCH x dark") == "OK resumed 300"
+    expect send("B", "READ 310 27.5") == reply
+  })
+}
+
 test "any other unsaved reading waits for the next one, even if it's hot before rewarming" {
   with_server(() => {
     (latest, celsius) = each((80, 20), (80, 33), (40, 40), (10, 60))
@@ -198,6 +225,19 @@ test "any other unsaved reading waits for the next one, even if it's hot before 
     wait(10s)
     expect status_of("b").contains("at={latest + 5} celsius={celsius}")
     expect send("machine", "BATCH b short") == "OK resumed {latest}"
+  })
+}
+
+test "unsaved cold time isn't saved by itself, so a restart forgets it" {
+  with_server(() => {
+    run_batch("A", "x", :dark)
+    fail_to_save("A", "READ 510 20")
+    wait(5s)
+    expect status_of("x")
+      == "OK dark rewarm in-temper at=510 celsius=20 hold=0 work=14390 cold=290 lost=-"
+
+    restart(:clean_stop)
+    expect send("B", "STATUS x") == just_tempered
   })
 }
 

@@ -45,6 +45,17 @@ test "cold time builds up below the floor, and warming up gives none back" {
   })
 }
 
+test "a second machine that uses a batch's name adds to its cold time" {
+  with_server(() => {
+    run_batch("A", "x", :dark)
+    expect send("B", "BATCH x dark") == "OK resumed 500"
+    expect send("B", "READ 505 22") == "OK heat rewarm in-temper"
+    expect send("A", "READ 510 31.5") == "OK hold rewarm in-temper"
+    expect status_of("x")
+      == "OK dark rewarm in-temper at=510 celsius=31.5 hold=0 work=14390 cold=295 lost=-"
+  })
+}
+
 test "a working life outlasts a restart and an edit to the file, and late readings use none of it" {
   with_server(() => {
     run_batch("A", "x", :bar)
