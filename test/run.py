@@ -2,6 +2,7 @@
 """Runs the built server with real sockets, a real disk and the project's own recipes.json."""
 import asyncio
 import contextlib
+import dataclasses
 import json
 import os
 import pathlib
@@ -58,11 +59,21 @@ def batch_name(number):
     return str(number).zfill(64)
 
 
-async def run_machine(number, recipe_name, recipe):
-    """Obeys the server until the batch is in temper. An odd-numbered machine then overheats.
+@dataclasses.dataclass
+class Batch:
+    name: str
+    recipe_name: str
+    latest: int  # The time of its latest reading.
+    aim: float  # In temper, it's told to hold at this temperature.
+    has_overshot: bool
 
-    The temperature that it returns is one at which a batch in temper is told to hold.
-    """
+    @property
+    def opening(self):
+        return f"BATCH {self.name} {self.recipe_name}"
+
+
+async def run_machine(number, recipe_name, recipe, overheats=False):
+    """Obeys the server until the batch is in temper, may then overheat it, and hangs up."""
     celsius, at, segments = 20.0, 0, []
     async with connection() as ask:
         assert await ask(f"BATCH {batch_name(number)} {recipe_name}") == "OK new"
@@ -78,45 +89,50 @@ async def run_machine(number, recipe_name, recipe):
 
         assert segments == ["melt", "cool", "rewarm"]
         assert at >= sum(recipe[segment]["hold_seconds"] for segment in segments)
-        if number % 2:
+        if overheats:
             at += 10
             assert await ask(f"READ {at} {recipe['limit'] + 0.5}") == "OK heat melt lost-overshoot"
 
-    return number, recipe_name, at, recipe["rewarm"]["aim"]
+    return Batch(batch_name(number), recipe_name, at, recipe["rewarm"]["aim"], overheats)
 
 
-async def resume_machine(number, recipe_name, at, celsius):
+@contextlib.asynccontextmanager
+async def resumed(batch):
     async with connection() as ask:
-        assert await ask(f"BATCH {batch_name(number)} {recipe_name}") == f"OK resumed {at}"
-        expected = "OK heat melt lost-overshoot" if number % 2 else "OK hold rewarm in-temper"
-        assert await ask(f"READ {at + 10} {celsius:.2f}") == expected
+        assert await ask(batch.opening) == f"OK resumed {batch.latest}"
+        yield ask
+
+
+async def check_temper_is_kept(batch):
+    async with resumed(batch) as ask:
+        reply = "OK heat melt lost-overshoot" if batch.has_overshot else "OK hold rewarm in-temper"
+        assert await ask(f"READ {batch.latest + 10} {batch.aim:.2f}") == reply
 
 
 async def check_default_gap(recipe_name, recipe):
     """The sample recipes all leave max_gap_seconds out."""
-    number, _, at, celsius = await run_machine(0, recipe_name, recipe)
-    async with connection() as ask:
-        assert await ask(f"BATCH {batch_name(number)} {recipe_name}") == f"OK resumed {at}"
-        assert await ask(f"READ {at + 30} {celsius:.2f}") == "OK hold rewarm in-temper"
-        assert await ask(f"READ {at + 60}.001 {celsius:.2f}") == "OK heat melt lost-gap"
+    batch = await run_machine(0, recipe_name, recipe)
+    async with resumed(batch) as ask:
+        assert await ask(f"READ {batch.latest + 30} {batch.aim:.2f}") == "OK hold rewarm in-temper"
+        assert await ask(f"READ {batch.latest + 60}.001 {batch.aim:.2f}") == "OK heat melt lost-gap"
         assert await ask("END") == "OK"
 
 
 async def check_reset(recipe_name, recipe):
     """A machine sends a backlog that ends in an overshoot, and its connection is reset at once."""
-    number, _, at, celsius = await run_machine(0, recipe_name, recipe)
-    opening = f"BATCH {batch_name(number)} {recipe_name}"
+    batch = await run_machine(0, recipe_name, recipe)
+    at, celsius = batch.latest, batch.aim
     backlog = "".join(f"READ {at + i} {celsius:.2f}\n" for i in range(1, BACKLOG))
     with socket.create_connection(("127.0.0.1", PORT)) as machine:
         machine.setsockopt(socket.IPPROTO_TCP, socket.TCP_NODELAY, 1)
         machine.setsockopt(socket.SOL_SOCKET, socket.SO_LINGER, struct.pack("ii", 1, 0))
-        machine.sendall(f"{opening}\n{backlog}".encode())
+        machine.sendall(f"{batch.opening}\n{backlog}".encode())
         time.sleep(0.002)  # The server is then partway through the backlog.
         machine.sendall(f"READ {at + BACKLOG} {recipe['limit'] + 0.5}\n".encode())
 
     async with connection() as ask:
         deadline = time.monotonic() + 30
-        while await ask(opening) != f"OK resumed {at + BACKLOG}":
+        while await ask(batch.opening) != f"OK resumed {at + BACKLOG}":
             assert time.monotonic() < deadline, "the overshoot was dropped"
             await asyncio.sleep(0.05)
         assert await ask(f"READ {at + BACKLOG + 1} {celsius:.2f}") == "OK heat melt lost-overshoot"
@@ -134,14 +150,12 @@ def check_half_close():
 
 async def check_longest_numbers(recipe_name, recipe):
     """Each reading fills its line. The first rounds down to the limit, and the second up past it."""
-    number, _, at, _ = await run_machine(0, recipe_name, recipe)
-    opening = f"BATCH {batch_name(number)} {recipe_name}"
-    async with connection() as ask:
-        assert await ask(opening) == f"OK resumed {at}"
-        start = f"READ {at}.{'9' * 100} {recipe['limit']}"
+    batch = await run_machine(0, recipe_name, recipe)
+    async with resumed(batch) as ask:
+        start = f"READ {batch.latest}.{'9' * 100} {recipe['limit']}"
         assert await ask(f"{start}.00004".ljust(MAX_LINE, "9")) == "OK cool rewarm in-temper"
         assert await ask(f"{start}.00005".ljust(MAX_LINE, "0")) == "OK heat melt lost-overshoot late"
-        assert await ask(opening) == f"OK resumed {at + 1}"
+        assert await ask(batch.opening) == f"OK resumed {batch.latest + 1}"
         assert await ask("END") == "OK"
 
 
@@ -152,14 +166,13 @@ async def check_working_life(recipe_name, recipe):
         (floor, 14400, "work=0 cold=300", "lost-age"),
         (floor - 0.0001, 300, "work=14100 cold=0", "lost-cold"),
     ]:
-        number, _, at, _ = await run_machine(0, recipe_name, recipe)
-        name, end = batch_name(number), at + seconds
-        async with connection() as ask, connection() as look:
-            assert await ask(f"BATCH {name} {recipe_name}") == f"OK resumed {at}"
-            for now in range(at + 30, end + 1, 30):
+        batch = await run_machine(0, recipe_name, recipe)
+        end = batch.latest + seconds
+        async with resumed(batch) as ask, connection() as look:
+            for now in range(batch.latest + 30, end + 1, 30):
                 assert await ask(f"READ {now} {celsius}") == "OK heat rewarm in-temper"
             status = f"rewarm in-temper at={end} celsius={celsius:g} hold=0 {left} lost=-"
-            assert await look(f"STATUS {name}") == f"OK {recipe_name} {status}"
+            assert await look(f"STATUS {batch.name}") == f"OK {recipe_name} {status}"
             assert await ask(f"READ {end}.001 {celsius}") == f"OK heat melt {word}"
             assert await ask("END") == "OK"
 
@@ -238,15 +251,13 @@ async def check_busy():
 async def check_recovered_disk(recipe_name, recipe, is_killed):
     """Five machines overshoot while no file can be written, and none sends anything afterwards."""
     with running_server() as server:
-        machines = [await run_machine(2 * i, recipe_name, recipe) for i in range(5)]
+        batches = [await run_machine(i, recipe_name, recipe) for i in range(5)]
         async with contextlib.AsyncExitStack() as connections:
-            asks = [await connections.enter_async_context(connection()) for _ in machines]
-            for ask, (number, _, at, _) in zip(asks, machines):
-                assert await ask(f"BATCH {batch_name(number)} {recipe_name}") == f"OK resumed {at}"
+            asks = [await connections.enter_async_context(resumed(batch)) for batch in batches]
             usual = resource.getrlimit(resource.RLIMIT_FSIZE)
             resource.prlimit(server.pid, resource.RLIMIT_FSIZE, (0, usual[1]))
-            for ask, (_, _, at, _) in zip(asks, machines):
-                assert await ask(f"READ {at + 10} 40") == "ERR not-saved"
+            for ask, batch in zip(asks, batches):
+                assert await ask(f"READ {batch.latest + 10} 40") == "ERR not-saved"
 
         resource.prlimit(server.pid, resource.RLIMIT_FSIZE, usual)
         if is_killed:
@@ -257,10 +268,9 @@ async def check_recovered_disk(recipe_name, recipe, is_killed):
 
     with running_server():
         async with connection() as ask:
-            for number, _, at, _ in machines:
-                opening = f"BATCH {batch_name(number)} {recipe_name}"
-                assert await ask(opening) == f"OK resumed {at + 10}"
-                assert await ask(f"READ {at + 10} 40") == "OK heat melt lost-overshoot late"
+            for batch in batches:
+                assert await ask(batch.opening) == f"OK resumed {batch.latest + 10}"
+                assert await ask(f"READ {batch.latest + 10} 40") == "OK heat melt lost-overshoot late"
                 assert await ask("END") == "OK"
 
 
@@ -312,8 +322,11 @@ async def main():
             await check_bowl_that_switches_off(*recipe)
             check_aims_are_central(recipe[1])
         check_half_close()
-        machines = await asyncio.gather(
-            *(run_machine(i, *recipes[i % len(recipes)]) for i in range(MACHINES))
+        batches = await asyncio.gather(
+            *(
+                run_machine(i, *recipes[i % len(recipes)], overheats=i % 2 == 1)
+                for i in range(MACHINES)
+            )
         )
         began = time.monotonic()
         await asyncio.gather(
@@ -323,7 +336,7 @@ async def main():
 
     # That server was killed, so this one has only what reached the disk.
     with running_server() as server:
-        await asyncio.gather(*(resume_machine(*machine) for machine in machines))
+        await asyncio.gather(*(check_temper_is_kept(batch) for batch in batches))
         await check_full_list()
         await check_quota()
         check_port_in_use()
