@@ -22,7 +22,7 @@ pub spec fn stayed(
   target = target_of(recipe, segment)
   0 <= first < end <= readings.size
     and every i in first..end { target.low <= readings[i].celsius <= target.high }
-    and every i in first + 1..end { not readings[i].is_stuck }
+    and every i in first + 1..end { not readings[i].clock_has_stopped }
     and every i in first + 1..end {
       any earlier in first..i {
         readings[i].at - readings[earlier].at <= recipe.max_gap_seconds
@@ -53,7 +53,7 @@ pub spec fn follows_on(recipe: Recipe, readings: [Reading], i: Int) -> Bool {
     and known - reading.at > recipe.max_gap_seconds
     and any earlier in 0..i { reading.at <= readings[earlier].at }
 
-  not reading.is_stuck and not has_jumped_back and any earlier in 0..i {
+  not reading.clock_has_stopped and not has_jumped_back and any earlier in 0..i {
     pause = reading.at - readings[earlier].at
     pause <= recipe.max_gap_seconds or pause <= 600
   }

@@ -8,13 +8,15 @@ import ./recipe { Celsius, Recipe, Seconds, Segment, Target, Thousandths }
 // What a working probe can report. One that's unplugged gives a number such as -127.
 pub type Measured = Celsius where it >= -30
 
-// `at` is by the machine's clock, which may count from any moment. `known` is the highest time that
-// the reading's own connection knew of when it arrived, and `is_stuck` says that the connection had
-// sent this same time so often that its clock must have stopped.
-pub data Reading { at: Seconds, celsius: Measured, known: Seconds?, is_stuck: Bool = false }
+pub data Reading {
+  at: Seconds,  // By the machine's clock, which may count from any moment.
+  celsius: Measured,
+  known: Seconds?,                  // The highest time that its own connection knew of on arrival.
+  clock_has_stopped: Bool = false,  // That connection has sent this time too often in a row.
+}
 
 pub fn Reading.is_copy_of(self, other: Reading) -> Bool {
-  @at == other.at and @celsius == other.celsius and @is_stuck == other.is_stuck
+  @at == other.at and @celsius == other.celsius and @clock_has_stopped == other.clock_has_stopped
 }
 
 // A loss is reported until the batch is in temper again.
@@ -58,23 +60,31 @@ pub fn Progress.is_late(self, reading: Reading) -> Bool {
   @latest is some(latest) and reading.at <= latest
 }
 
-// A clock that stops or jumps back leaves a gap too, since it hides how much time has passed. That
-// goes by the reading's own connection, which may just have fallen behind another.
-fn Progress.is_after_gap(self, recipe: Recipe, reading: Reading) -> Bool {
-  if reading.is_stuck { return true }
+// A time that nobody measured. A clock that stops or jumps back hides how long that was.
+type Gap = short_jump_forward | long_jump_forward | jump_back | stopped_clock
+
+const max_short_jump: Seconds = 600
+
+fn Progress.gap_before(self, recipe: Recipe, reading: Reading) -> Gap? {
+  if reading.clock_has_stopped { return :stopped_clock }
+
+  // A late reading goes by its own connection, which may just have fallen behind another.
   if @is_late(reading) {
-    reading.known is some(known) and known - reading.at > recipe.max_gap_seconds
-  } else {
-    @latest is some(latest) and reading.at - latest > recipe.max_gap_seconds
+    behind = (try reading.known) - reading.at
+    return if behind > recipe.max_gap_seconds { :jump_back } else { none }
   }
+
+  ahead = reading.at - (try @latest)
+  if ahead <= recipe.max_gap_seconds { return none }
+  if ahead <= max_short_jump { :short_jump_forward } else { :long_jump_forward }
 }
 
-const max_cooling_pause: Seconds = 600
-
-// Melted chocolate may set during a gap, unless that's known to be short.
-fn Progress.may_have_set(self, recipe: Recipe, reading: Reading) -> Bool {
-  is_short = @latest is some(latest) and 0 < reading.at - latest <= max_cooling_pause
-  reading.is_stuck or (@is_after_gap(recipe, reading) and not is_short)
+// A gap that doesn't lose the batch only starts the holding time again.
+table loses_batch(segment: Segment, gap: Gap) -> Bool {
+  :melt   | _                   => false
+  :cool   | :short_jump_forward => false
+  :cool   | _                   => true  // The chocolate may have set.
+  :rewarm | _                   => true  // It may have overshot.
 }
 
 // The cold time that a reading adds.
@@ -109,12 +119,14 @@ pub fn Progress.is_worn_by(self, recipe: Recipe, reading: Reading) -> Bool {
   @cold_added(recipe, reading) > 0 or @is_too_old(recipe, reading)
 }
 
+pub fn Progress.is_overshot_by(self, recipe: Recipe, reading: Reading) -> Bool {
+  @segment is :rewarm and reading.celsius > recipe.limit
+}
+
 // The first reason for which a reading loses the temper, if it has any.
 fn Progress.loss(self, recipe: Recipe, reading: Reading) -> Temper? {
-  if @segment is :cool and @may_have_set(recipe, reading) { return :lost_gap }
-  if @segment is not :rewarm { return none }
-  if reading.celsius > recipe.limit { return :lost_overshoot }
-  if @is_after_gap(recipe, reading) { return :lost_gap }  // A gap could hide an overshoot.
+  if @is_overshot_by(recipe, reading) { return :lost_overshoot }
+  if @gap_before(recipe, reading) is some(gap) and loses_batch(@segment, gap) { return :lost_gap }
   if @is_too_cold(recipe, reading) { return :lost_cold }
   if @is_too_old(recipe, reading) { return :lost_age }
   none
@@ -124,25 +136,25 @@ pub fn Progress.after(self, recipe: Recipe, reading: Reading) -> Progress {
   spec is_new = not (@latest is some(at) and reading.at <= at)
   spec has_jumped_ahead = @latest is some(at) and reading.at - at > recipe.max_gap_seconds
   spec has_jumped_back = reading.known is some(at) and at - reading.at > recipe.max_gap_seconds
-  spec has_gap = reading.is_stuck or has_jumped_ahead or (not is_new and has_jumped_back)
-  spec is_short_pause =
-    is_new and not reading.is_stuck and @latest is some(at) and reading.at - at <= 600
-  spec is_bad_gap = has_gap and (@segment is :rewarm or (@segment is :cool and not is_short_pause))
+  spec has_gap = reading.clock_has_stopped or has_jumped_ahead or (not is_new and has_jumped_back)
+  spec is_short_jump =
+    is_new and not reading.clock_has_stopped and @latest is some(at) and reading.at - at <= 600
+  spec is_bad_gap = has_gap and (@segment is :rewarm or (@segment is :cool and not is_short_jump))
   spec is_overshoot = @segment is :rewarm and reading.celsius > recipe.limit
   spec is_working = @temper is :in_temper and is_new
   spec is_cold = is_working and recipe.floor is some(floor) and reading.celsius < floor
   spec cold_ms = if is_cold and @latest is some(at) { reading.at.units - at.units } else { 0 }
-  spec has_set = cold_ms > 0 and @cold_time.units + cold_ms > recipe.cold_seconds.units
-  spec has_aged = is_working
+  spec is_too_cold = cold_ms > 0 and @cold_time.units + cold_ms > recipe.cold_seconds.units
+  spec is_too_old = is_working
     and @tempered_at is some(at)
     and recipe.working_seconds is some(allowed)
     and reading.at - at > allowed
-  spec is_lost = is_overshoot or is_bad_gap or has_set or has_aged
+  spec is_lost = is_overshoot or is_bad_gap or is_too_cold or is_too_old
 
   // An overshoot always sends the batch back to the start, whatever its timestamp.
   claim if is_overshoot { result.temper is :lost_overshoot }
   claim if is_lost and not is_overshoot {
-    result.temper == if has_gap { :lost_gap } else if has_set { :lost_cold } else { :lost_age }
+    result.temper == if has_gap { :lost_gap } else if is_too_cold { :lost_cold } else { :lost_age }
   }
 
   claim if is_lost { result.segment is :melt and result.held_since is none }
@@ -207,7 +219,7 @@ pub fn Progress.after(self, recipe: Recipe, reading: Reading) -> Progress {
   claim if not is_new
       and is_in_band
       and (reading.known else 0) <= reading.at
-      and not reading.is_stuck {
+      and not reading.clock_has_stopped {
     result == self
   }
 
@@ -240,7 +252,7 @@ pub fn Progress.after(self, recipe: Recipe, reading: Reading) -> Progress {
   }
 
   // During a gap, the batch may have left its band.
-  unbroken_since: Seconds? = if @is_after_gap(recipe, reading) { none } else { @held_since }
+  unbroken_since: Seconds? = if @gap_before(recipe, reading) is none { @held_since } else { none }
   if is_late { return Progress { ..seen, held_since: unbroken_since } }
 
   held_since = unbroken_since else reading.at
@@ -269,7 +281,7 @@ pub proof fn the_latest_wears_most(
   later: Reading,
 ) {
   require start.is_worn_by(recipe, earlier), start.is_worn_by(recipe, later), earlier.at <= later.at
-  require earlier.celsius <= recipe.limit, not earlier.is_stuck
+  require earlier.celsius <= recipe.limit, not earlier.clock_has_stopped
 
   claim if start.after(recipe, later).temper is :in_temper {
     start.after(recipe, earlier).temper is :in_temper

@@ -215,12 +215,8 @@ pub fn State.is_worn_by(self, id: BatchId, reading: Reading) -> Bool {
   @find(id) is some(batch) and batch.progress.is_worn_by(batch.recipe, reading)
 }
 
-fn Batch.is_overshot_by(self, reading: Reading) -> Bool {
-  @progress.segment is :rewarm and reading.celsius > @recipe.limit
-}
-
 pub fn State.is_overshot_by(self, id: BatchId, reading: Reading) -> Bool {
-  @find(id) is some(batch) and batch.is_overshot_by(reading)
+  @find(id) is some(batch) and batch.progress.is_overshot_by(batch.recipe, reading)
 }
 
 // Records a reading only if it's an overshoot, and returns whether it was.
@@ -249,16 +245,21 @@ fn Batch.stray(self, unsaved: Extremes?, wearing: Reading?) -> Reading? {
     and unsaved is some(extremes)
     and extremes.hottest.celsius > @recipe.limit
   spec is_worn = wearing is some(reading) and @progress.is_worn_by(@recipe, reading)
-  spec is_stuck = wearing is some(reading) and reading.is_stuck and @progress.is_late(reading)
+  spec clock_has_stopped =
+    wearing is some(reading) and reading.clock_has_stopped and @progress.is_late(reading)
   spec band = progress.target_of(@recipe, @progress.segment)
   claim result
-    == if (is_worn or is_stuck) and not is_overshoot { wearing } else { unsaved?.outside(band) }
+    == if (is_worn or clock_has_stopped) and not is_overshoot {
+      wearing
+    } else {
+      unsaved?.outside(band)
+    }
 
   outside = unsaved?.outside(@recipe.target(@progress.segment))
-  if outside is some(reading) and @is_overshot_by(reading) { return outside }
+  if outside is some(reading) and @progress.is_overshot_by(@recipe, reading) { return outside }
 
   reading = wearing else return outside
-  has_stopped = reading.is_stuck and @progress.is_late(reading)
+  has_stopped = reading.clock_has_stopped and @progress.is_late(reading)
   if has_stopped or @progress.is_worn_by(@recipe, reading) { wearing } else { outside }
 }
 
@@ -293,7 +294,7 @@ pub fn State.record_with_unsaved(
     caught_up = if before.stray(unsaved, wearing) is some(stray)
         and (stray.at != reading.at
           or stray.celsius != reading.celsius
-          or stray.is_stuck != reading.is_stuck) {
+          or stray.clock_has_stopped != reading.clock_has_stopped) {
       before.progress.after(before.recipe, stray)
     } else {
       before.progress
@@ -316,7 +317,10 @@ pub fn State.record_with_unsaved(
   }
 
   // So does a stopped clock, which the machine can't show again once it has reconnected.
-  claim if succeeds and found is some(before) and wearing is some(stuck) and stuck.is_stuck {
+  claim if succeeds
+      and found is some(before)
+      and wearing is some(stuck)
+      and stuck.clock_has_stopped {
     if before.progress.segment is not :melt and before.progress.is_late(stuck) {
       result.temper is :lost_gap | :lost_overshoot
     }

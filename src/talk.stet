@@ -27,10 +27,12 @@ pub const options: listener.Options = listener.Options {
 
 // A connection remembers which batch its readings are for, and the highest time that it knows of:
 // the one that its last BATCH was told, or any higher one that it has sent since.
-type Session { batch: BatchId? = none, known: Seconds? = none, streak: Streak? = none }
+type Session { batch: BatchId? = none, known: Seconds? = none, clock: MachineClock? = none }
 
 // The time of the last reading since BATCH, and how many readings in a row have had it.
-data Streak { at: Seconds, count: Int }
+data MachineClock { at: Seconds, count: Int }
+
+fn MachineClock.has_stopped(self) -> Bool { @count > max_at_one_time }
 
 // Any error closes the connection. After a refused BATCH, the readings that follow would go to the
 // wrong batch, and after an unknown command, the client may be speaking another protocol.
@@ -93,8 +95,8 @@ fn Session.respond(edit self, line: [u8], recipes: Recipes) -> Text {
   claim before record(id, reading) {
     old @batch == id
       and reading.known == old @known
-      and reading.is_stuck
-        == (old @streak is some(streak) and streak.at == reading.at and streak.count >= 20)
+      and reading.clock_has_stopped
+        == (old @clock is some(clock) and clock.at == reading.at and clock.count >= 20)
       and protocol.parse(line) returned :read(reading.at, reading.celsius)
   }
 
@@ -106,13 +108,13 @@ fn Session.respond(edit self, line: [u8], recipes: Recipes) -> Text {
         :batch(_, _) => last open returned opened
           and @batch == opened.id
           and @known == opened.latest
-          and @streak is none
+          and @clock is none
           and result == protocol.batch_reply(opened.latest)
         :read(at, _) => @batch == old @batch
           and @known == (if old @known is some(known) and known > at { known } else { at })
-          and @streak?.at == at
-          and @streak?.count
-            == (if old @streak is some(streak) and streak.at == at { streak.count + 1 } else { 1 })
+          and @clock?.at == at
+          and @clock?.count
+            == (if old @clock is some(clock) and clock.at == at { clock.count + 1 } else { 1 })
           and last record returned answer
           and result == protocol.reading_reply(answer)
         :end => @batch is none and end returned _
@@ -129,15 +131,16 @@ fn Session.respond(edit self, line: [u8], recipes: Recipes) -> Text {
       opened = open(name, recipe_name, recipes)
       @batch = opened.id
       @known = opened.latest
-      @streak = none
+      @clock = none
       protocol.batch_reply(opened.latest)
     }
     :read(at, celsius) => {
       id = @batch else fail Refusal.no_batch
-      count = if @streak is some(streak) and streak.at == at { streak.count + 1 } else { 1 }
-      reading = Reading { at, celsius, known: @known, is_stuck: count > max_at_one_time }
+      count = if @clock is some(earlier) and earlier.at == at { earlier.count + 1 } else { 1 }
+      clock = MachineClock { at, count }
+      reading = Reading { at, celsius, known: @known, clock_has_stopped: clock.has_stopped() }
       @known = max(at, @known else at)
-      @streak = Streak { at, count }
+      @clock = clock
       protocol.reading_reply(record(id, reading))
     }
     :end => {
@@ -177,7 +180,7 @@ fn record(id: BatchId, reading: Reading) -> Answer {
 
   claim before saved_state.Database.change { Unsaved.note(id, reading) called }
   claim before saved_state.Database.change {
-    (not reading.is_stuck and State.is_worn_by(_, id, reading) returned false)
+    (not reading.clock_has_stopped and State.is_worn_by(_, id, reading) returned false)
       or Unsaved.note_wearing(id, reading) called
   }
 
@@ -204,7 +207,7 @@ fn record(id: BatchId, reading: Reading) -> Answer {
 
   extremes = Unsaved.note(id, reading)
   wearing = Unsaved.wearing(id)  // This comes first, or the new reading could take its place.
-  is_wearing = reading.is_stuck or database.state().is_worn_by(id, reading)
+  is_wearing = reading.clock_has_stopped or database.state().is_worn_by(id, reading)
   if is_wearing { Unsaved.note_wearing(id, reading) }
 
   answer = database.change(

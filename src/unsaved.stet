@@ -102,8 +102,8 @@ pub fn Readings.wearing(self, id: BatchId) -> Reading? { @latest_wearing.get(id)
 pub fn Readings.note_wearing(edit self, id: BatchId, reading: Reading) {
   spec earlier = (old self).wearing(id)
   claim @wearing(id) == reading or @wearing(id) == earlier
-  claim if reading.is_stuck or earlier?.is_stuck == true {
-    @wearing(id)?.is_stuck == true
+  claim if reading.clock_has_stopped or earlier?.clock_has_stopped == true {
+    @wearing(id)?.clock_has_stopped == true
   } else {
     @wearing(id)?.at == max(reading.at, earlier?.at else 0)
   }
@@ -114,7 +114,9 @@ pub fn Readings.note_wearing(edit self, id: BatchId, reading: Reading) {
   }
 
   if @wearing(id) is some(kept) {
-    if kept.is_stuck or (kept.at >= reading.at and not reading.is_stuck) { return }
+    if kept.clock_has_stopped or (kept.at >= reading.at and not reading.clock_has_stopped) {
+      return
+    }
   }
 
   @latest_wearing[id] = reading
