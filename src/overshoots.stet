@@ -29,37 +29,29 @@ fn save(id: BatchId) {
   claim never uses progress.Progress.after except [State.record_overshoot]
   claim before State.record_overshoot(_, batch, reading) {
     batch == id
-      and any Unsaved.waiting(asked) returned waiting {
-        asked == id and waiting?.hottest == reading
+      and any Unsaved.pending(asked) returned noted {
+        asked == id and noted.extremes?.hottest == reading
       }
   }
 
   // Nothing is let go until that's on disk.
   claim never uses Unsaved.forget
-  claim before Unsaved.mark_saved(batch, saved) {
+  claim before Unsaved.mark_saved(batch, saved, next) {
     batch == id
-      and Unsaved.waiting(id) returned some(saved)
+      and next is none
+      and Unsaved.pending(id) returned saved
       and saved_state.Database<State>.change<Bool> returned true
   }
 
-  claim before Unsaved.mark_wearing_saved(batch, saved) {
-    batch == id
-      and Unsaved.wearing(id) returned some(saved)
-      and saved_state.Database<State>.change<Bool> returned true
-  }
-
-  extremes = Unsaved.waiting(id) else return
-  wearing = Unsaved.wearing(id)
-  if not database.state().is_overshot_by(id, extremes.hottest) { return }
+  pending = Unsaved.pending(id)
+  hottest = pending.extremes?.hottest else return
+  if not database.state().is_overshot_by(id, hottest) { return }
 
   is_recorded = database.change(rules.no_caller(), (state, tx) => {
     tx.allow_when_full()  // It mustn't wait for memory, or for more room than the store's reserve.
-    state.record_overshoot(id, extremes.hottest)
+    state.record_overshoot(id, hottest)
   })
 
-  if not is_recorded { return }
-
   // The overshoot stands for the batch's other unsaved readings, as it does when a READ saves it.
-  Unsaved.mark_saved(id, extremes)
-  if wearing is some(earlier) { Unsaved.mark_wearing_saved(id, earlier) }
+  if is_recorded { Unsaved.mark_saved(id, pending, none) }
 }

@@ -8,7 +8,7 @@ import ./progress { Action, Progress, Reading, Temper }
 import ./recipe { Recipe, Recipes, Seconds, Segment }
 import ./refusal { Refusal }
 import ./status { Status }
-import ./unsaved { Extremes }
+import ./unsaved { Pending }
 
 const max_batches = 100_000
 const max_listed = 20
@@ -156,14 +156,14 @@ pub fn State.open(edit self, name: Name, recipe_name: Name, recipes: Recipes) ->
   Opened { id: BatchId { name, serial: @last_serial }, latest: none }
 }
 
-fn State.record(edit self, name: Name, reading: Reading) -> Answer {
-  // A reading moves its own batch by one step, and no other batch.
-  claim succeeds == (old @batches).has(name)
-  claim if (old @batches).get(name) is some(before) {
-    @batches.get(name)
-      == Batch { ..before, progress: before.progress.after(before.recipe, reading) }
-  }
+// Saves `batch` under its name, as it is after the reading.
+fn State.record(edit self, name: Name, batch: Batch, reading: Reading) -> Answer {
+  proved require @batches.has(name)
 
+  // A reading moves its own batch by one step, and no other batch.
+  claim succeeds
+  claim @batches.get(name)
+    == Batch { ..batch, progress: batch.progress.after(batch.recipe, reading) }
   claim every other: Name {
     if other != name { @batches.get(other) == (old @batches).get(other) }
   }
@@ -179,8 +179,8 @@ fn State.record(edit self, name: Name, reading: Reading) -> Answer {
       and (result.action is :cool) == (reading.celsius > target.high or is_over_aim)
   }
 
-  claim if succeeds and (old @batches).get(name) is some(before) {
-    result.is_late == (before.progress.latest is some(at) and reading.at <= at)
+  claim if succeeds {
+    result.is_late == (batch.progress.latest is some(at) and reading.at <= at)
   }
 
   // Whatever the aim, a machine is never left outside the band, or pushed out from one of its ends.
@@ -198,7 +198,6 @@ fn State.record(edit self, name: Name, reading: Reading) -> Answer {
     if result.action is :heat { reading.celsius < saved.recipe.limit }
   }
 
-  batch = @batches.get(name) else fail Refusal.no_batch
   next = batch.progress.after(batch.recipe, reading)
   @batches.put(name, Batch { ..batch, progress: next })
   Answer {
@@ -234,47 +233,21 @@ pub fn State.record_overshoot(edit self, id: BatchId, reading: Reading) -> Bool 
     if other != id.name or not is_overshoot { @batches.get(other) == (old @batches).get(other) }
   }
 
-  if not @is_overshot_by(id, reading) { return false }
-  _ = @record(id.name, reading)
+  batch = @find(id) else return false
+  if not batch.progress.is_overshot_by(batch.recipe, reading) { return false }
+  _ = @record(id.name, batch, reading)
   true
-}
-
-// Returns the one unsaved reading that counts against the batch, if any does.
-fn Batch.stray(self, unsaved: Extremes?, wearing: Reading?) -> Reading? {
-  spec is_overshoot = @progress.segment is :rewarm
-    and unsaved is some(extremes)
-    and extremes.hottest.celsius > @recipe.limit
-  spec is_worn = wearing is some(reading) and @progress.is_worn_by(@recipe, reading)
-  spec clock_has_stopped =
-    wearing is some(reading) and reading.clock_has_stopped and @progress.is_late(reading)
-  spec band = progress.target_of(@recipe, @progress.segment)
-  claim result
-    == if (is_worn or clock_has_stopped) and not is_overshoot {
-      wearing
-    } else {
-      unsaved?.outside(band)
-    }
-
-  outside = unsaved?.outside(@recipe.target(@progress.segment))
-  if outside is some(reading) and @progress.is_overshot_by(@recipe, reading) { return outside }
-
-  reading = wearing else return outside
-  has_stopped = reading.clock_has_stopped and @progress.is_late(reading)
-  if has_stopped or @progress.is_worn_by(@recipe, reading) { wearing } else { outside }
 }
 
 // Aims don't change which unsaved readings are noted, or which one counts.
 pub proof fn aims_change_no_unsaved_reading(
-  batch: Batch,
+  saved: Progress,
+  recipe: Recipe,
   reading: Reading,
-  unsaved: Extremes?,
-  wearing: Reading?,
+  pending: Pending,
 ) {
-  spec plain = Batch { ..batch, recipe: without_aims(batch.recipe) }
-
-  claim batch.progress.is_worn_by(batch.recipe, reading)
-    == plain.progress.is_worn_by(plain.recipe, reading)
-  claim batch.stray(unsaved, wearing) == plain.stray(unsaved, wearing)
+  claim saved.is_worn_by(recipe, reading) == saved.is_worn_by(without_aims(recipe), reading)
+  claim pending.waiting(saved, recipe) == pending.waiting(saved, without_aims(recipe))
 }
 
 // Records a reading. If an unsaved one counts against the batch, that's recorded first.
@@ -282,52 +255,54 @@ pub fn State.record_with_unsaved(
   edit self,
   id: BatchId,
   reading: Reading,
-  unsaved: Extremes,
-  wearing: Reading?,
+  pending: Pending,
 ) -> Answer {
   // A reading for a batch that has ended doesn't reach a later one of that name.
   spec name = id.name
   spec found = (old self).find(id)
   claim succeeds == (found is not none)
   claim if found is none { @batches.get(name) == (old @batches).get(name) }
-  claim if found is some(before) {
-    caught_up = if before.stray(unsaved, wearing) is some(stray)
-        and (stray.at != reading.at
-          or stray.celsius != reading.celsius
-          or stray.clock_has_stopped != reading.clock_has_stopped) {
-      before.progress.after(before.recipe, stray)
+  claim if succeeds and found is some(before) {
+    caught_up = if pending.waiting(before.progress, before.recipe) is some(waiting)
+        and (waiting.at != reading.at
+          or waiting.celsius != reading.celsius
+          or waiting.clock_has_stopped != reading.clock_has_stopped) {
+      before.progress.after(before.recipe, waiting)
     } else {
       before.progress
     }
 
     @batches.get(name) == Batch { ..before, progress: caught_up.after(before.recipe, reading) }
+      and last State.record(
+        _,
+        name,
+        Batch { ..before, progress: caught_up },
+        reading,
+      ) returned result
   }
 
   claim every other: Name {
     if other != name { @batches.get(other) == (old @batches).get(other) }
   }
 
-  claim if succeeds { last State.record(_, name, reading) returned result }
-
   // An overshoot counts even if it wasn't saved at the time, whatever reading comes next.
-  claim if succeeds and found is some(before) {
+  claim if succeeds and found is some(before) and pending.extremes is some(unsaved) {
     if before.progress.segment is :rewarm and unsaved.hottest.celsius > before.recipe.limit {
       result.temper is :lost_overshoot
     }
   }
 
   // So does a stopped clock, which the machine can't show again once it has reconnected.
-  claim if succeeds
-      and found is some(before)
-      and wearing is some(stuck)
-      and stuck.clock_has_stopped {
-    if before.progress.segment is not :melt and before.progress.is_late(stuck) {
+  claim if succeeds and found is some(before) and pending.first_stopped is some(stopped) {
+    if before.progress.segment is not :melt and before.progress.is_late(stopped) {
       result.temper is :lost_gap | :lost_overshoot
     }
   }
 
   // So does leaving the band: none of the holding time before this reading counts.
-  claim if found is some(before) and @batches.get(name) is some(saved) {
+  claim if found is some(before)
+      and @batches.get(name) is some(saved)
+      and pending.extremes is some(unsaved) {
     band = progress.target_of(before.recipe, before.progress.segment)
     if unsaved.coolest.celsius < band.low or unsaved.hottest.celsius > band.high {
       (was, now) = (before.progress, saved.progress)
@@ -344,15 +319,12 @@ pub fn State.record_with_unsaved(
 
   // And so do age and cold time.
   claim if found is some(before) and @batches.get(name) is some(saved) {
-    allows_for_wear(before, wearing, saved.progress)
+    allows_for_wear(before, pending.latest_wearing, saved.progress)
   }
 
   batch = @find(id) else fail Refusal.no_batch
-  if batch.stray(unsaved, wearing) is some(stray) and not stray.is_copy_of(reading) {
-    _ = @record(id.name, stray)
-  }
-
-  @record(id.name, reading)
+  caught_up = pending.catch_up(batch.progress, batch.recipe, next: reading)
+  @record(id.name, Batch { ..batch, progress: caught_up }, reading)
 }
 
 // If the batch is still in temper, the unsaved reading isn't too old, and its cold time has
@@ -389,22 +361,22 @@ pub fn State.id_of(self, name: Name) -> BatchId? {
 }
 
 // Shows the batch as it would be if the reading that's waiting had been saved.
-pub fn State.status(self, id: BatchId, unsaved: Extremes?, wearing: Reading?) -> Status {
+pub fn State.status(self, id: BatchId, pending: Pending) -> Status {
   spec found = @find(id)
   claim succeeds == (found is not none)
   claim if succeeds and found is some(saved) {
-    shown = match saved.stray(unsaved, wearing) {
-      some(stray) => saved.progress.after(saved.recipe, stray)
+    shown = match pending.waiting(saved.progress, saved.recipe) {
+      some(waiting) => saved.progress.after(saved.recipe, waiting)
       none => saved.progress
     }
 
     result == Status(saved.recipe_name, saved.recipe, shown)
-      and allows_for_wear(saved, wearing, result.progress)
+      and allows_for_wear(saved, pending.latest_wearing, result.progress)
   }
 
   // An overshoot counts whether it has been saved or not.
   claim if succeeds and result.progress.temper is :in_temper and found is some(saved) {
-    not (unsaved is some(extremes) and extremes.hottest.celsius > saved.recipe.limit)
+    not (pending.extremes is some(extremes) and extremes.hottest.celsius > saved.recipe.limit)
   }
 
   // A reading that isn't saved never puts a batch in temper.
@@ -413,13 +385,7 @@ pub fn State.status(self, id: BatchId, unsaved: Extremes?, wearing: Reading?) ->
   }
 
   batch = @find(id) else fail Refusal.no_batch
-  caught_up = if batch.stray(unsaved, wearing) is some(stray) {
-    batch.progress.after(batch.recipe, stray)
-  } else {
-    batch.progress
-  }
-
-  Status(batch.recipe_name, batch.recipe, caught_up)
+  Status(batch.recipe_name, batch.recipe, pending.catch_up(batch.progress, batch.recipe))
 }
 
 // Returns the first names in byte order, or the first that come after `name`.

@@ -10,7 +10,10 @@ test "a batch keeps the recipe that it started with, whatever happens to the fil
   hotter = Recipe { ..short_recipe(), melt: recipe.Target { low: 55, high: 58, hold_seconds: 1 } }
   expect state.open("b", "short", Map.of_pairs([("short", hotter)])).latest is none
   expect state.open("b", "short", Map()).latest is none
-  expect state.record("b", Reading { at: 0, celsius: 46, known: none }).action == :hold
+
+  id = state.id_of("b") else panic("the batch is open")
+  reading = Reading { at: 0, celsius: 46, known: none }
+  expect state.record_with_unsaved(id, reading, Pending.new()).action == :hold
 }
 
 fn batch_after(readings: Str) -> Batch {
@@ -150,7 +153,7 @@ test "a batch from before working lives has no limits, and its temperature and l
   })
 
   id = BatchId { name: "b", serial: 0 }
-  expect protocol.status_reply(state.status(id, none, none)) == before
-  _ = state.record("b", Reading { at: 90, celsius: 18, known: 80 })
-  expect protocol.status_reply(state.status(id, none, none)) == after
+  expect protocol.status_reply(state.status(id, Pending.new())) == before
+  _ = state.record_with_unsaved(id, Reading { at: 90, celsius: 18, known: 80 }, Pending.new())
+  expect protocol.status_reply(state.status(id, Pending.new())) == after
 }

@@ -171,29 +171,20 @@ fn open(name: Name, recipe_name: Name, recipes: Recipes) -> Opened {
 
 fn record(id: BatchId, reading: Reading) -> Answer {
   // A reading is noted before its save is tried, and what's noted is saved with it.
-  claim before State.record_with_unsaved(_, batch, arrived, waiting, worn_by) {
-    batch == id
-      and arrived == reading
-      and Unsaved.note(id, reading) returned waiting
-      and Unsaved.wearing(id) returned worn_by
+  claim before State.record_with_unsaved(_, batch, arrived, noted) {
+    batch == id and arrived == reading and Unsaved.note(id, reading, _) returned noted
   }
 
-  claim before saved_state.Database.change { Unsaved.note(id, reading) called }
-  claim before saved_state.Database.change {
-    (not reading.clock_has_stopped and State.is_worn_by(_, id, reading) returned false)
-      or Unsaved.note_wearing(id, reading) called
+  claim before saved_state.Database.change { Unsaved.note(id, reading, _) called }
+  claim before Unsaved.note(_, _, is_wearing) {
+    State.is_worn_by(_, id, reading) returned is_wearing
   }
 
   // It's let go only once it's on disk, or its batch is gone.
-  claim before Unsaved.mark_saved(batch, saved) {
+  claim before Unsaved.mark_saved(batch, saved, next) {
     batch == id
-      and Unsaved.note(id, reading) returned saved
-      and saved_state.Database.change returned _
-  }
-
-  claim before Unsaved.mark_wearing_saved(batch, saved) {
-    batch == id
-      and (saved == reading or Unsaved.wearing(id) returned some(saved))
+      and next == reading
+      and Unsaved.note(id, reading, _) returned saved
       and saved_state.Database.change returned _
   }
 
@@ -205,22 +196,16 @@ fn record(id: BatchId, reading: Reading) -> Answer {
   claim if succeeds { saved_state.Database<State>.change<Answer> returned result }
   claim if succeeds { State.record_with_unsaved returned result }
 
-  extremes = Unsaved.note(id, reading)
-  wearing = Unsaved.wearing(id)  // This comes first, or the new reading could take its place.
-  is_wearing = reading.clock_has_stopped or database.state().is_worn_by(id, reading)
-  if is_wearing { Unsaved.note_wearing(id, reading) }
-
+  pending = Unsaved.note(id, reading, database.state().is_worn_by(id, reading))
   answer = database.change(
     rules.no_caller(),
-    (state, _) => state.record_with_unsaved(id, reading, extremes, wearing),
+    (state, _) => state.record_with_unsaved(id, reading, pending),
   ) catch Refusal(refusal) {
     Unsaved.forget(id)  // Another connection has ended the batch.
     fail refusal
   }
 
-  Unsaved.mark_saved(id, extremes)
-  if wearing is some(earlier) { Unsaved.mark_wearing_saved(id, earlier) }
-  if is_wearing { Unsaved.mark_wearing_saved(id, reading) }
+  Unsaved.mark_saved(id, pending, reading)
   answer
 }
 
@@ -242,20 +227,18 @@ fn end(id: BatchId) {
 fn look_at(name: Name) -> Status {
   // Looking changes nothing, either on disk or in memory.
   claim never uses saved_state.Store except [saved_state.Database.state]
-  claim never uses Unsaved except [Unsaved.waiting, Unsaved.wearing]
+  claim never uses Unsaved except [Unsaved.pending]
 
   // The answer is about the batch of that name, with what's waiting to be saved for it.
-  claim before State.status(_, batch, waiting, worn_by) {
-    batch.name == name
-      and Unsaved.waiting(batch) returned waiting
-      and Unsaved.wearing(batch) returned worn_by
+  claim before State.status(_, batch, pending) {
+    batch.name == name and Unsaved.pending(batch) returned pending
   }
 
   claim if succeeds { State.status returned result }
 
   state = database.state()
   id = state.id_of(name) else fail Refusal.no_batch
-  state.status(id, Unsaved.waiting(id), Unsaved.wearing(id))
+  state.status(id, Unsaved.pending(id))
 }
 
 // The listener calls this whenever a connection ends, unless handle_connection returned normally.
