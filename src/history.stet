@@ -155,34 +155,6 @@ pub proof fn temper_is_within_the_working_life(
   }
 }
 
-pub spec fn without_aims(recipe: Recipe) -> Recipe {
-  Recipe {
-    ..recipe,
-    melt: Target { ..recipe.melt, aim: none },
-    cool: Target { ..recipe.cool, aim: none },
-    rewarm: Target { ..recipe.rewarm, aim: none },
-  }
-}
-
-// Whatever readings a batch gets, its segment, temper and times are what they'd be with no aims,
-// and so is all that STATUS works out from them.
-pub proof fn aims_change_no_progress(
-  start: Progress,
-  recipe_name: Name,
-  recipe: Recipe,
-  readings: [Reading],
-  count: Int,
-) {
-  spec now = replayed(start, recipe, readings, count)
-
-  claim now == replayed(start, without_aims(recipe), readings, count)
-  claim Status(recipe_name, recipe, now) == Status(recipe_name, without_aims(recipe), now)
-
-  if count > 0 {
-    aims_change_no_progress(start, recipe_name, recipe, readings, count - 1)
-  }
-}
-
 // Positions in the readings: where each segment last ended, where the current stay began, and which
 // reading has the highest timestamp.
 spec data Marks { melted: Int, cooled: Int, rewarmed: Int, stay: Int, latest: Int }

@@ -29,8 +29,6 @@ pub table Temper | word: Str {
   lost_age       | "lost-age"
 }
 
-pub type Action = heat | cool | hold
-
 pub type Progress {
   pub readonly segment: Segment = :melt,
   pub readonly temper: Temper = :not_yet,
@@ -302,18 +300,4 @@ pub spec fn target_of(recipe: Recipe, segment: Segment) -> Target {
 
 spec fn following(segment: Segment) -> Segment {
   if segment is :melt { :cool } else { :rewarm }
-}
-
-const aim_tolerance: Celsius = 0.1
-
-// The band comes first. An aim at one of its ends mustn't leave a bowl just outside, where no
-// holding time counts.
-pub fn action_toward(target: Target, celsius: Celsius) -> Action {
-  if celsius < target.low { return :heat }
-  if celsius > target.high { return :cool }
-
-  aim = target.aim else return :hold
-  if aim.checked_sub(aim_tolerance) is some(coolest) and celsius < coolest { return :heat }
-  if aim.checked_add(aim_tolerance) is some(hottest) and celsius > hottest { return :cool }
-  :hold
 }

@@ -2,12 +2,12 @@
 // restart.
 import server/saved_state
 import server/store
-import ./history { without_aims }
 import ./name { BatchId, Name }
-import ./progress { Action, Progress, Reading, Temper }
+import ./progress { Progress, Reading, Temper }
 import ./recipe { Recipe, Recipes, Seconds, Segment }
 import ./refusal { Refusal }
 import ./status { Status }
+import ./steering { Action, action_toward }
 import ./unsaved { Pending }
 
 const max_batches = 100_000
@@ -201,7 +201,7 @@ fn State.record(edit self, name: Name, batch: Batch, reading: Reading) -> Answer
   next = batch.progress.after(batch.recipe, reading)
   @batches.put(name, Batch { ..batch, progress: next })
   Answer {
-    action: progress.action_toward(batch.recipe.target(next.segment), reading.celsius),
+    action: action_toward(batch.recipe.target(next.segment), reading.celsius),
     segment: next.segment,
     temper: next.temper,
     is_late: batch.progress.is_late(reading),
@@ -237,17 +237,6 @@ pub fn State.record_overshoot(edit self, id: BatchId, reading: Reading) -> Bool 
   if not batch.progress.is_overshot_by(batch.recipe, reading) { return false }
   _ = @record(id.name, batch, reading)
   true
-}
-
-// Aims don't change which unsaved readings are noted, or which one counts.
-pub proof fn aims_change_no_unsaved_reading(
-  saved: Progress,
-  recipe: Recipe,
-  reading: Reading,
-  pending: Pending,
-) {
-  claim saved.is_worn_by(recipe, reading) == saved.is_worn_by(without_aims(recipe), reading)
-  claim pending.waiting(saved, recipe) == pending.waiting(saved, without_aims(recipe))
 }
 
 // Records a reading. If an unsaved one counts against the batch, that's recorded first.
