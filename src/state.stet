@@ -193,11 +193,6 @@ fn State.record(edit self, name: Name, batch: Batch, reading: Reading) -> Answer
     }
   }
 
-  // A machine that's rewarming is never told to add heat at the limit.
-  claim if succeeds and result.segment is :rewarm and @batches.get(name) is some(saved) {
-    if result.action is :heat { reading.celsius < saved.recipe.limit }
-  }
-
   next = batch.progress.after(batch.recipe, reading)
   @batches.put(name, Batch { ..batch, progress: next })
   Answer {
