@@ -37,12 +37,14 @@ pub fn Pending.waiting(self, saved: Progress, recipe: Recipe) -> Reading? {
     return reading
   }
 
+  // A stopped clock's reading is always late. Testing that lets the proofs rely on it.
   if @first_stopped is some(reading) and saved.is_late(reading) { return reading }
   if @latest_wearing is some(reading) and saved.is_worn_by(recipe, reading) { return reading }
   @extremes?.outside(recipe.target(saved.segment))
 }
 
-// The progress once the waiting reading has counted. If `next` is a copy of it, it's left for that.
+// The progress once the waiting reading has counted. It's skipped if `next` is a copy of it, so
+// that it counts only once.
 pub fn Pending.catch_up(self, saved: Progress, recipe: Recipe, next: Reading? = none) -> Progress {
   waiting = @waiting(saved, recipe) else return saved
   if next is some(reading) and reading.is_copy_of(waiting) { return saved }
@@ -118,8 +120,8 @@ pub fn Readings.batches(self) -> List<BatchId> { @by_batch.keys() }
 
 pub fn Readings.pending(self, id: BatchId) -> Pending { @by_batch.get(id) else Pending.new() }
 
-// Notes a reading before its save is tried, and returns what's to be saved with it. That has the
-// reading among its extremes, but never in place of an earlier one that's kept for its time.
+// Notes a reading before its save is tried, and returns what's to be saved with it. In that, the
+// reading may be the coolest or the hottest, but the other two are as they were before it came.
 pub fn Readings.note(edit self, id: BatchId, reading: Reading, is_wearing: Bool) -> Pending {
   spec was = (old self).pending(id)
   spec earlier = was.extremes else Extremes { coolest: reading, hottest: reading }
