@@ -1,28 +1,60 @@
 # Temper Curve Segment Server
 
-A TCP server that guides chocolate tempering machines through melting, cooling and rewarming. A
-machine names a batch and a recipe, and streams temperatures. Each one is answered with heat, cool
-or hold, the running segment, and whether the batch is in temper. Batches are saved on disk, so
-neither a reconnection nor a restart clears an overshoot that has been answered.
+Chocolate sets glossy and firm only if it's tempered: melted, cooled, and then gently rewarmed. This
+TCP server guides tempering machines through those three segments. A machine names a batch and a
+recipe, and sends its temperatures. The server answers each with heat, cool or hold, the segment that's
+running, and whether the batch is in temper.
+
+From rewarming on, a batch that goes over its recipe's limit has *overshot*. It's out of temper until
+all three segments have been run again. Batches are saved on disk, so neither a reconnection nor a
+restart clears an overshoot that has been answered with `OK`.
 
 ## Running it
+Build the server and start it:
 
     stet build
     tmp/main --listen 127.0.0.1:9000 --recipes recipes.json --data data
 
-There's no sign-in, so listen only where your own machines can connect. To try it, from bash:
+Then play a machine, from bash in another terminal. This one takes dark chocolate into temper, with a
+reading every 10 seconds, and then overheats it.
 
     exec 3<>/dev/tcp/127.0.0.1/9000
-    printf 'BATCH monday-1 dark\nREAD 0 22.5\nREAD 10 46\nREAD 20 47.5\nEND\n' >&3
-    head -n 5 <&3
+    ask() { echo "$*" >&3; read -r reply <&3; echo "$reply"; }
+    ask BATCH monday-1 dark
+    for t in $(seq 0 10 300); do ask READ $t 47.5; done | uniq
+    for t in $(seq 310 10 430); do ask READ $t 27.5; done | uniq
+    for t in $(seq 440 10 500); do ask READ $t 31.5; done | uniq
+    ask READ 510 34
+    ask READ 520 31.5
+    ask STATUS monday-1
+    ask END
 
-That prints:
+It prints these replies. Coming back to 31.5 °C doesn't bring the temper back.
 
     OK new
-    OK heat melt not-yet
-    OK heat melt not-yet
     OK hold melt not-yet
+    OK cool cool not-yet
+    OK hold cool not-yet
+    OK heat rewarm not-yet
+    OK hold rewarm not-yet
+    OK hold rewarm in-temper
+    OK heat melt lost-overshoot
+    OK heat melt lost-overshoot
+    OK dark melt lost-overshoot at=520 celsius=31.5 hold=300 work=- cold=- lost=510
     OK
+
+## Limits
+- There's no sign-in, so listen only where your own machines can connect.
+- Each batch needs its own name. A second machine that uses the same name takes on the first one's
+  temper, so a machine with a fresh bowl should insist on `OK new`.
+- A machine should wait for each `OK`, and not just each reply, before its next reading. Otherwise a
+  reading that has to be sent again can leave a gap, and lose a good batch.
+- A reading that gets `ERR bad-arguments` is a missing one, even if it was meant to report an
+  overshoot. Sending it again can't help.
+- Stop the server before copying its data. A restored copy forgets later overshoots. With
+  `DATA_THERE=1` in its environment, the server refuses to start on a folder that has no data.
+- If `STET_MEMORY` is set, 100,000 batches need `32M`. With `16M`, a connection was reset before its
+  overshoot counted.
 
 ## Recipes
 The file is read at startup. recipes.json has samples for dark, milk and white chocolate.
@@ -127,12 +159,10 @@ this one saves, so copy the data folder first if you may want to go back.
   - While cooling, so does a jump forward of 600 seconds or less. Any other gap loses the batch, since
     the chocolate may have set.
   - From rewarming on, every gap loses the temper, since it could hide an overshoot.
-- **A machine must send again each reading that got no `OK`,** unless it got `ERR bad-probe`. After
-  reconnecting, send `BATCH` again, and then those readings and every other after T, in order. Gaps go
-  by timestamps, so an outage then leaves none. A machine that doesn't do this could leave out an
-  overshoot that the server never got to save.
-- Wait for each reply before you send the next reading. Otherwise one that has to be sent again may
-  be so far before T that it's a gap.
+- **A machine must send again each reading that got no `OK`,** unless it got `ERR bad-probe` or
+  `ERR bad-arguments`. After reconnecting, send `BATCH` again, and then those readings and every other
+  after T, in order. Gaps go by timestamps, so an outage then leaves none. A machine that doesn't do
+  this could leave out an overshoot that the server never got to save.
 - A reading is **late** if its time isn't after the batch's latest, from any connection. Readings
   that are still waiting on an old connection count too, when their turn comes, so the second copy
   of a reading is late.
@@ -162,105 +192,60 @@ the machine's sending it again covers that. The same goes for a hot reading that
 of cooling has been saved, since it isn't yet an overshoot.
 
 ## What's proved
-**A batch and the readings that are saved for it**
-- Whatever readings a batch gets, it's in temper only after they have stayed in each of the three
-  bands in turn, for the full holding time and without a gap, and none has been over the limit since
-  cooling ended. Since melting ended, they have left no gap but a jump forward of 600 seconds or less.
-  After a loss, only the readings that follow it count.
-- From rewarming on, a reading over the limit always sends the batch back to melting as
-  `lost-overshoot`, and any other after a gap does so as `lost-gap`. While cooling, a reading does so
-  just if it's after a gap other than such a short jump. That word stays until the batch is in temper or
-  is lost again.
-- A segment ends as soon as a new reading completes its holding time, and a late one never ends it.
-- A batch stays in temper until an overshoot, a gap, or too much cold time or age. If a reading gives
-  several of those, the first is reported.
-- For as long as a batch stays in temper, the readings since the one that put it there show no more
-  age or cold time than its recipe allows, and the working time and cold time that `STATUS` works out
-  are exactly what's left. Both start again only when it next comes into temper.
-- A batch keeps the time and temperature of its latest reading that wasn't late, and the time of a
-  loss for as long as that's reported.
-- A late reading never puts a batch in temper or clears a loss. It's a gap just when it's more than
-  the allowed gap before the highest time that its own connection knew of, or its clock has stopped.
-  Any other that's in the band, and isn't before that time, changes nothing.
-- The action, segment and temper that are worked out for a reply match the batch's new state. A reading
-  is late just when its time isn't after the latest.
-- The action is `heat` just when the reading is below that segment's band or more than 0.1 °C below its
-  aim, and `cool` just when it's above the band or more than 0.1 °C above the aim. Whatever the aim,
-  it's never `hold` outside the band, `heat` at its top or `cool` at its bottom.
-- Whatever readings a batch gets, its segment, temper and times, and all that `STATUS` works out, are
-  what they'd be with no aims. Nor do aims change which unsaved reading counts.
+These hold for every recipe, and for any series of saved readings:
+- A batch is in temper only after it has stayed in each of the three bands in turn, for the full
+  holding time and without a gap. A segment ends as soon as that time is complete.
+- An overshoot always sends a batch back to melting, however late it's reported. So do too much age
+  or cold time, and the gaps that are said above to lose a batch. Nothing else does. All three
+  segments then have to be run again, and a loss is reported until they have been.
+- A late reading never ends a segment, puts a batch in temper or clears a loss.
+- A machine is told to heat, cool or hold just as described above. An aim changes nothing else.
+- A new batch starts from the beginning, keeps its recipe, and moves on only by its own readings.
+  Reconnecting doesn't change it, and nor does a `STATUS` or `LIST`.
+- The working time and cold time in `STATUS` are exactly what's left.
 
-**Reconnecting, and the saved batches**
-- A new batch starts from the beginning. It keeps its recipe and aims, and moves on only by readings,
-  at most two in one save. A request that's added later has to be proved to keep to this.
-- The store also checks each save as it runs. It refuses one that gives a batch a head start, changes
-  its recipe, confuses it with an earlier batch of that name, turns a loss into `not-yet`, or puts it
-  in temper straight from melting or without a new reading.
-- Only `READ`, or saving an overshoot that one brought, moves a batch, and only `END` removes one. Each
-  request acts on the batch that its connection opened last, and on no other, not even a later one of
-  the same name. So neither `BATCH` nor a dropped connection clears a saved overshoot.
-- Each reading carries the highest time that its connection knew of: what its last `BATCH` was told,
-  or any higher time that it had sent since. Its clock counts as stopped just when the 20 readings
-  before it, on that connection and since that `BATCH`, had the same time.
-- Each line that's read from a connection is handled, and the server goes on reading until a request
-  fails or no more can be read, even if it can't send the replies.
-- Naming a saved batch again changes nothing about it, and gives its latest time. The check of a
-  `BATCH` passes just when the recipe is the batch's own, or a new batch has a known recipe and a
-  free place.
+A reading that the disk couldn't save waits in memory, where a restart forgets it. While it waits:
+- An overshoot still loses the batch at its next reading, and `STATUS` doesn't call it in temper.
+- A stopped clock, from cooling on, still loses the batch at its next reading.
+- A reading outside the band still starts the holding time again.
+- If the batch was already saved as in temper, the latest reading that's cold or too old still counts
+  against its working life, unless it has since become late.
 
-**Readings that couldn't be saved**
-
-These are kept in memory, so **a restart forgets any that are still unsaved**. They're also forgotten
-when their batch is ended, `BATCH` answers `OK new`, or an overshoot is saved in their place. Until
-then:
-- Only an overshoot is saved with no request. It goes to its own batch, never to a later one of that
-  name, and isn't let go until it's on disk. That it's saved in time is only tested.
-- If one is an overshoot, the batch's next reading is answered `lost-overshoot`, and `STATUS` doesn't
-  call the batch in temper meanwhile.
-- If a late one showed a stopped clock, from cooling on, the next reading is answered with a loss.
-- If one is outside the band, the holding time starts again with the next reading.
-- If the batch was already saved as in temper, the latest one that's below the floor or too old counts
-  against its working life, for the next reading and for `STATUS`, unless it has since become late.
-
-**Looking**
-- `STATUS` calls a batch in temper only if it's saved as in temper.
-- A `STATUS` or `LIST` that succeeds changes no saved batch and no unsaved reading. Its connection
-  keeps the same batch, and knows of the same time.
-
-**Where the proofs stop.** They take the store's word that it keeps what it has saved, and they're
-about one request or one save at a time. They begin once a request has been parsed, and end before its
-reply is put into words. "Only `END` removes one" covers the store's ways of removing batches, but not
-code that would replace the whole table.
+The proofs take it on trust that what's saved stays saved. They cover one request at a time, from when
+it has been understood until its reply is put into words.
 
 ## What's only tested
-- Reading the recipes and the requests, and the default gap. Recipes are checked as they're read.
-- That a broken probe gets `ERR bad-probe`. No rule can be given its number, since a reading's type
-  starts at -30 °C.
-- That a new batch is given its recipe, and so its aims, just as the file has them.
-- Rounding a reading's numbers, which is compared with exact division.
-- The holding time in `STATUS`, which of its values are `-`, and the names that `LIST` gives.
-- Reading batches that an earlier version saved.
-- That a valid request gets as far as the store, and is answered.
-- Wording and sending the replies, closing a connection after an error, the time limits, the longest
-  line and `ERR busy`.
-- That a connection keeps its batch, the time that it knows of and its count of readings at one time,
-  from one request to the next.
-- That what a machine sent before it hung up can still be read.
-- Keeping an overshoot through restarts, crashes, power failures and a failing disk, and a working
-  life and aims through a power failure.
-- That a waiting overshoot is saved within 5 seconds of the disk working again, and at a clean stop.
-- That the sample recipes bring a simulated bowl into temper, though it switches off on `hold`.
-- That a simulated bowl that responds 20 seconds late comes into temper with no aims.
-- Connections that act on one batch at the same time.
+- Recipes and requests are read correctly, a new batch gets its recipe as the file has it, numbers are
+  rounded, and a broken probe is refused.
+- Each request is answered in the right words, including the holding time in `STATUS` and the names in
+  `LIST`.
+- A connection remembers its batch and its times from one request to the next, and is closed when it
+  should be. What a machine sent before it hung up still counts.
+- Several connections can act on one batch at the same time.
+- Batches and their overshoots outlast restarts, crashes, power failures and a failing disk, and those
+  from earlier versions still open.
+- A waiting overshoot is saved within 5 seconds of the disk working again, and at a clean stop.
+- Simulated bowls come into temper with the sample recipes, and one that responds late does so with no
+  aims.
+- The built server copes with 200 machines and 100,000 batches.
 
-src/main.tests runs the whole server on a simulated network and disk, and compares it with the plain
-version in src/model.tests. test/run.py runs the built server with 200 machines, 100,000 batches,
-a disk that fails and a kill. `.ci/run` has the commands for all the proofs and tests.
+`.ci/run` has the commands for all the proofs and tests.
 
 ## The code
-In src/, recipe.stet has the recipes, progress.stet the tempering rules, and history.stet the proofs
-about whole series of readings. state.stet has the saved batches and the store's rules.
-unsaved.stet has the readings that haven't reached the disk, and overshoots.stet saves the overshoots
-among them. status.stet works out what a batch has left, protocol.stet has the wording, rounding.stet
-reads a machine's numbers, and talk.stet handles a connection. The claims in main.stet say what may
-move or remove a batch.
+| In src/ | What it has |
+|-|-|
+| recipe.stet | Recipes, and what makes one valid |
+| progress.stet | The tempering rules: segments, gaps, overshoots and working life |
+| history.stet | The proofs about whole series of readings |
+| steering.stet | Heat, cool or hold, and the proofs that aims change nothing else |
+| status.stet | The times that a batch has left |
+| state.stet | The saved batches. Its parts, state_*.stet, have the store's rules, recording and looking |
+| unsaved.stet | The readings that haven't reached the disk, and which of them counts |
+| overshoots.stet | Saving the overshoots among those |
+| protocol.stet, rounding.stet | The wording of requests and replies, and reading their numbers |
+| talk.stet | One machine's connection |
+| main.stet | Starting up, and the claims about what may move or remove a batch |
+
+src/main.tests and src/scenes/ run the whole server on a simulated network and disk, with a file for
+each subject. One of them compares it with the plain version in src/model.tests. test/run.py runs the
+built server.
